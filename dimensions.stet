@@ -3,6 +3,9 @@
 
 pub module
 
+import ./src/dimension
 import ./src/fraction
 
 pub type Fraction = fraction.Fraction
+pub type Dimension = dimension.Dimension
+pub type Power = dimension.Power
