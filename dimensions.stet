@@ -4,8 +4,11 @@
 pub module
 
 import ./src/dimension
+import ./src/expression
 import ./src/fraction
 
 pub type Fraction = fraction.Fraction
 pub type Dimension = dimension.Dimension
 pub type Power = dimension.Power
+pub type Expression = expression.Expression
+pub type Relation = expression.Relation
