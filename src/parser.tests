@@ -1,0 +1,66 @@
+fn refusal(text: Str) -> Text {
+  _ = parse_expression(text) catch e { return "{e.column}: {e.message}" }
+  "accepted"
+}
+
+test "operators bind as they do in mathematics" {
+  a = Expression.variable("a")
+  expect parse_expression("a - a/a") == :sum([a, :negate(:product([a, :reciprocal(a)]))])
+  expect parse_expression("-a^a^-a") == :negate(:power(a, :power(a, :negate(a))))
+  expect parse_expression("a == (+a)") == :compare(:equal, a, a)
+}
+
+test "a formula prints as it was written" {
+  text = each(
+    "profit = (price - cost) * units - 1500 [money / time]",
+    "Δx.max_2 <= f() + g(a, b >= 0.25)^(1 / 3)",
+    "if(a != b, a / (b * c), -(a + b)) > (a < b)",
+  )
+
+  expect "{parse_expression(text)}" == text
+}
+
+test "a decimal is read exactly" {
+  expect parse_expression("0.1") == :number(Fraction(1, 10))
+  expect parse_expression(".5") == :number(Fraction(1, 2))
+  expect parse_expression("6.25e-3") == :number(Fraction(1, 160))
+  expect parse_expression("1.5E+3") == :number(Fraction(1500))
+}
+
+test "a dimension is a product of powers" {
+  expect "{parse_dimension("(mass*length^2 / time^2)^0.5")}" == "length * mass^(1/2) / time"
+  expect parse_dimension(" 1 ") == Dimension.pure()
+  expect parse_dimension(each("", "2", "a + b", "a^n", "f(a)", "a^(1/0)")) fails ParseError { .. }
+}
+
+test "a refusal says where and why" {
+  expect refusal("a + ") == "5: expected a number, a name or a ("
+  expect refusal("f(a b)") == "5: expected a , or a )"
+  expect refusal("2e") == "3: expected a digit"
+  expect refusal("3 [2 * time]") == "4: expected a dimension, such as length / time^2"
+  expect refusal(each("2 x", "a < b < c", "(a", "f(a,)", "")) != "accepted"
+}
+
+test "text can't exhaust the stack or the memory" {
+  expect refusal("{"(".repeat(255)}a{")".repeat(255)}") == "accepted"
+  expect refusal(each("(", "-", "a^", "f(", "1[").repeat(100_000)).ends_with("more than 256 deep")
+  expect refusal("1e99999999999") == "14: a number has more than 5000 digits"
+  expect refusal("a{" + a".repeat(50_000)}") == "accepted"
+}
+
+const tokens: List<Text> = [
+  "a", "f(", "(", ")", "2", "0.5", "1[a]", "+", "-", "*", "/", "^", "<=", ",",
+]
+
+test "whatever is accepted reads back the same from its own text" (picks: List<u8>) {
+  // Dropping the tokens that don't fit keeps most of the text valid.
+  var text = "a"
+  for pair in picks.chunks(2) {
+    piece = pair.map(pick => tokens[Int(pick) % tokens.size]).join(" ")
+    for longer in ["{text} {piece}", "({text}) {piece}", "{piece} ({text})"] {
+      parsed = parse_expression(longer) catch _ { continue }
+      expect parse_expression("{parsed}") == parsed
+      text = longer
+    }
+  }
+}
