@@ -1,0 +1,78 @@
+// Gaussian elimination in whole numbers, which records how each row was made.
+//
+// An equation's first `base_count` indexes are base dimensions, and the rest are unknowns. A later
+// unknown is always solved in terms of earlier ones, so the caller chooses which are left free by
+// how it numbers them.
+
+import big { Integer, Nat }
+import ./vector { Vector, combine, common_divisor, divide, factor_at, unit }
+
+// The terms are the sum of the equations that `weights` names, each times its weight.
+pub data Row { terms: Vector, weights: Vector }
+
+// Adds the multiple of `other` that cancels a part which is `own` here and `others` there.
+pub fn Row.cancel(self, own: Integer, other: Row, others: Integer) -> Row {
+  scale = own.neg()
+  var terms = combine(others, @terms, scale, other.terms)
+  var weights = combine(others, @weights, scale, other.weights)
+
+  // Without this, the numbers would double in length at each step.
+  divisor = common_divisor(terms, common_divisor(weights, Nat.zero())).to_integer()
+  divide(edit terms, divisor)
+  divide(edit weights, divisor)
+  Row { terms, weights }
+}
+
+pub type Echelon {
+  // For each unknown that isn't free, the row that ends with it.
+  pub readonly pivots: Map<Size, Row>,
+
+  // A row with no unknowns for each equation that earlier ones span. It's a contradiction if any
+  // base dimension is left in it. Its equations are a minimal dependent set, since all but one of
+  // them went into the pivots, and so are independent.
+  pub readonly dependencies: List<Row>,
+}
+
+// Eliminates the equations whose positions are `chosen`, in that order.
+pub fn eliminate(equations: [Vector], chosen: [Size], base_count: Size) -> Echelon {
+  var echelon = Echelon { pivots: Map(), dependencies: [] }
+  for position in chosen {
+    echelon.add(Row { terms: equations[position], weights: unit(position) }, base_count)
+  }
+
+  echelon
+}
+
+fn Echelon.add(edit self, take added: Row, base_count: Size) {
+  var row = added
+  while row.terms.last() is some(last) and last.index >= base_count {
+    unknown = last.index
+    pivot = @pivots.get(unknown) else {
+      @pivots[unknown] = row
+      return
+    }
+
+    row = row.cancel(last.factor, pivot, pivot.last_factor())
+  }
+
+  @dependencies.push(row)
+}
+
+fn Row.last_factor(self) -> read Integer { @terms[@terms.size - 1].factor }
+
+pub fn Echelon.is_free(self, unknown: Size) -> Bool { not @pivots.has(unknown) }
+
+// Substitutes, so that each unknown below `end` is given by free unknowns and base dimensions
+// alone.
+pub fn Echelon.solve_below(edit self, end: Size) {
+  for unknown in @pivots.keys().filter(unknown => unknown < end).sorted() {
+    var row = @pivots[unknown]
+    for earlier in row.terms[..row.terms.size - 1].map(entry => entry.index) {
+      pivot = @pivots.get(earlier) else continue
+      own = factor_at(row.terms, earlier) else panic("a solved row has no other solved unknown")
+      row = row.cancel(own, pivot, pivot.last_factor())
+    }
+
+    @pivots[unknown] = row
+  }
+}

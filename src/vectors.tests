@@ -1,0 +1,17 @@
+// Helpers for the tests that work on equations.
+
+import big { Integer }
+import ./vector { Entry, Vector }
+
+pub fn sparse(factors: [Int]) -> Vector {
+  var vector = Vector()
+  for index, factor in factors {
+    if factor != 0 {
+      vector.push(Entry { index, factor: Integer.from_int(factor) })
+    }
+  }
+
+  vector
+}
+
+pub fn positions(count: Size) -> List<Size> { List.filled_by(count, position => position) }
