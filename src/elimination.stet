@@ -66,7 +66,7 @@ pub fn Echelon.is_free(self, unknown: Size) -> Bool { not @pivots.has(unknown) }
 // alone.
 pub fn Echelon.solve_below(edit self, end: Size) {
   for unknown in @pivots.keys().filter(unknown => unknown < end).sorted() {
-    var row = @pivots[unknown]
+    var row = @pivots.swap_remove(unknown) else panic("the unknown is one of the keys")
     for earlier in row.terms[..row.terms.size - 1].map(entry => entry.index) {
       pivot = @pivots.get(earlier) else continue
       own = factor_at(row.terms, earlier) else panic("a solved row has no other solved unknown")

@@ -1,0 +1,141 @@
+// Turns the solver's work into conclusions, without trusting it.
+//
+// The solver only proposes weights. These functions add up the original equations with those
+// weights and read the conclusion from the sum, so a slip in the solver is a panic and not a false
+// report.
+//
+// In the claims, `values` is a way to give dimensions to the unknowns, seen along one base
+// dimension: each unknown's exponent of that base, times a common denominator. The base's own value
+// is that denominator. So claims about all whole numbers cover all fractions.
+
+import big { Integer }
+import ./form { Form }
+import ./vector { Entry, Vector, combine, factor_at, total, unit, value_at }
+
+// Whether the values satisfy each equation that has a weight.
+pub spec fn satisfies(values: [Integer], equations: [Vector], weights: [Entry]) -> Bool {
+  every weight in weights {
+    weight.index < equations.size and total(equations[weight.index], values) == 0
+  }
+}
+
+pub spec fn is_along(values: [Integer], base: Int, base_count: Int) -> Bool {
+  value_at(values, base) > 0
+    and every other in 0..base_count { other == base or value_at(values, other) == 0 }
+}
+
+// Returns a base dimension whose exponents no choice of the unknowns can balance in all the
+// equations that have a weight. Returns none if the weights don't show one.
+pub fn unbalanced_base(equations: [Vector], weights: [Entry], base_count: Size) -> Size? {
+  claim if result is some(base) {
+    base < base_count and every values: List<Integer> {
+      if is_along(values, base, base_count) { not satisfies(values, equations, weights) }
+    }
+  }
+
+  sum = weighted_sum(equations, weights)
+  first = try sum.first()
+  if first.factor.is_zero() or not has_only_bases(sum, base_count) { return none }
+  if sum[1..].any(entry => entry.index == first.index) { return none }
+  prove every values: List<Integer> {
+    if is_along(values, first.index, base_count) { total(sum, values) != 0 }
+  } by {
+    only_the_first_counts(sum, values)
+  }
+
+  first.index
+}
+
+// An unknown's dimension. It's settled if it doesn't depend on any other unknown.
+pub data Solution { form: Form, is_settled: Bool }
+
+// Returns what the equations that have a weight force an unknown to be, or none if the weights
+// don't show that.
+pub fn forced_solution(
+  equations: [Vector],
+  weights: [Entry],
+  unknown: Size,
+  base_count: Size,
+) -> Solution? {
+  claim if result is some(solution) {
+    solution.form.denominator.value() != 0 and every values: List<Integer> {
+      if satisfies(values, equations, weights) {
+        solution.form.denominator.value() * value_at(values, unknown)
+          == total(solution.form.terms, values)
+      }
+    }
+  }
+
+  // An unknown that could have several dimensions is never called settled.
+  claim if result is some(solution) and solution.is_settled {
+    every one: List<Integer> {
+      every another: List<Integer> {
+        if satisfies(one, equations, weights)
+            and satisfies(another, equations, weights)
+            and agree_on_bases(one, another, base_count) {
+          value_at(one, unknown) == value_at(another, unknown)
+        }
+      }
+    }
+  }
+
+  sum = weighted_sum(equations, weights)
+  denominator = try factor_at(sum, unknown)
+  if denominator.is_zero() { return none }
+  terms = combine(denominator, unit(unknown), Integer.from_int(-1), sum)
+  is_settled = has_only_bases(terms, base_count)
+  prove every one: List<Integer> {
+    every another: List<Integer> {
+      if is_settled and agree_on_bases(one, another, base_count) {
+        total(terms, one) == total(terms, another)
+      }
+    }
+  } by {
+    same_total(terms, one, another)
+  }
+
+  Solution { form: Form { terms, denominator }, is_settled }
+}
+
+pub spec fn agree_on_bases(one: [Integer], another: [Integer], base_count: Int) -> Bool {
+  every base in 0..base_count { value_at(one, base) == value_at(another, base) }
+}
+
+fn has_only_bases(vector: [Entry], base_count: Size) -> Bool {
+  vector.all(entry => entry.index < base_count)
+}
+
+// Adding by halves keeps a long sum from being copied once for each equation.
+fn weighted_sum(equations: [Vector], weights: [Entry]) -> Vector {
+  claim terminates
+  claim every values: List<Integer> {
+    if satisfies(values, equations, weights) { total(result, values) == 0 }
+  }
+
+  one = Integer.from_int(1)
+  match weights {
+    [] => []
+    [weight] => combine(weight.factor, equations[weight.index], one, [])
+    else => {
+      half = weights.size / 2
+      combine(
+        one,
+        weighted_sum(equations, weights[..half]),
+        one,
+        weighted_sum(equations, weights[half..]),
+      )
+    }
+  }
+}
+
+proof fn only_the_first_counts(vector: [Entry], values: [Integer]) {
+  claim if vector.size > 0 and every entry in vector[1..] { value_at(values, entry.index) == 0 } {
+    total(vector, values) == vector[0].factor.value() * value_at(values, vector[0].index)
+  }
+}
+
+proof fn same_total(vector: [Entry], one: [Integer], another: [Integer]) {
+  claim if every entry in vector { value_at(one, entry.index) == value_at(another, entry.index) } {
+    total(vector, one) == total(vector, another)
+  }
+}
