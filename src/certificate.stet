@@ -118,6 +118,8 @@ fn weighted_sum(equations: [Vector], weights: [Entry]) -> Vector {
     [weight] => combine(weight.factor, equations[weight.index], one, [])
     else => {
       half = weights.size / 2
+
+      // allow(deep-input): each call halves the list.
       combine(
         one,
         weighted_sum(equations, weights[..half]),

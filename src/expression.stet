@@ -46,6 +46,40 @@ pub Expression is Shown {
   }
 }
 
+// How many expressions are directly inside this one.
+pub fn Expression.child_count(self) -> Size {
+  match self {
+    :number(_) | :quantity(_, _) | :variable(_) => 0
+    :negate(_) | :reciprocal(_) => 1
+    :power(_, _) | :compare(_, _, _) => 2
+    :sum(children) | :product(children) | :call(_, children) => children.size
+  }
+}
+
+// Children are counted from 0, left to right.
+pub fn Expression.child(self, at: Size) -> read Expression {
+  require at < @child_count()
+
+  match self {
+    :number(_) | :quantity(_, _) | :variable(_) => panic("a leaf has no children")
+    :negate(inner) | :reciprocal(inner) => inner
+    :power(left, right) | :compare(_, left, right) => if at == 0 { left } else { right }
+    :sum(children) | :product(children) | :call(_, children) => children[at]
+  }
+}
+
+// Calls `visit` on this expression and on each one inside it.
+internal fn Expression.each_part(self, visit: fn(Expression)) {
+  visit(self)
+  for at in 0..@child_count() { @child(at).each_part(visit) }
+}
+
+// Returns the part that's reached by taking each of these children in turn.
+internal fn Expression.part_at(self, path: [Size]) -> Expression {
+  [at, ..] = path else return self
+  @child(at).part_at(path[1..])
+}
+
 // How tightly an expression's text holds together, loosest first.
 type Binding = comparison | sum | product | sign | power | atom
 

@@ -14,3 +14,12 @@ test "a number is written as a decimal if it has one" {
   expect number_text(Fraction(100)) == "100"
   expect number_text(Fraction(1, 3)) == "(1/3)"
 }
+
+test "every part is visited, and can be found by its path" {
+  a = Expression.variable("a")
+  tree = Expression.compare(:equal, a, :call("f", [:negate(a), :power(a, :variable("n"))]))
+  var seen = List<Text>()
+  tree.each_part(part => seen.push("{part}"))
+  expect seen == ["a = f(-a, a^n)", "a", "f(-a, a^n)", "-a", "a", "a^n", "a", "n"]
+  expect tree.part_at([1, 1, 1]) == :variable("n")
+}

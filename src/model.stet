@@ -1,0 +1,99 @@
+// What the user has said: base dimensions, declarations and formulas.
+
+import scan { ParseError }
+import ./constant { NumberError }
+import ./dimension { Dimension }
+import ./expression { Expression }
+import ./parser { parse_dimension, parse_expression }
+
+// One statement of a model: a declaration by its variable, or a formula by its label.
+pub type Source = declaration(Text) | formula(Text)
+
+pub Source is Shown {
+  fn text(self) -> Text {
+    match self {
+      :declaration(variable) => "declaration of {variable}"
+      :formula(label) => "formula {label}"
+    }
+  }
+}
+
+// A statement that has no meaning. One whose dimensions don't fit is a Conflict instead.
+pub data ModelError { source: Source, problem: Problem }
+
+pub type Problem =
+  | syntax(ParseError)
+  | name_taken
+  | unknown_base(Text)
+  | unknown_function(Text)
+  | wrong_argument_count(Text)
+  | bad_exponent(NumberError)
+
+pub ModelError is Shown {
+  fn text(self) -> Text {
+    reason = match @problem {
+      :syntax(error) => "{error}"
+      :name_taken => "there's already a different one"
+      :unknown_base(name) => "{name} isn't one of the model's base dimensions"
+      :unknown_function(name) => "there's no function called {name}"
+      :wrong_argument_count(name) => "{name} is given the wrong number of arguments"
+      :bad_exponent(error) => "{error}"
+    }
+
+    "{@source}: {reason}"
+  }
+}
+
+// Every statement has a name of its own, and inference takes them in order of those names. That's
+// why the order in which they were added makes no difference.
+pub type Model {
+  internal bases: List<Text>,
+  internal declarations: Map<Text, Dimension> = Map(),
+  internal formulas: Map<Text, Expression> = Map(),
+}
+
+// Starts a model over the given base dimensions, such as length or money.
+pub fn Model.new(bases: [Str]) -> Model {
+  var names = bases.map(base => "{base}").sorted()
+  names.dedup()
+  Model { bases: names }
+}
+
+// Declares a variable's dimension, written as in `money / time`, or `1` for a pure number.
+pub fn Model.declare(edit self, variable: Str, dimension: Str) fails ModelError {
+  parsed = parse_dimension(dimension) catch e { fail syntax_error(:declaration(variable), e) }
+  @declare_dimension(variable, parsed)
+}
+
+pub fn Model.declare_dimension(edit self, variable: Str, take dimension: Dimension)
+    fails ModelError {
+  add_named(edit @declarations, variable, dimension, :declaration(variable))
+}
+
+// Adds a formula such as `speed = distance / duration`. Reports call it by its label.
+pub fn Model.add_formula(edit self, label: Str, formula: Str) fails ModelError {
+  parsed = parse_expression(formula) catch e { fail syntax_error(:formula(label), e) }
+  @add_formula_tree(label, parsed)
+}
+
+pub fn Model.add_formula_tree(edit self, label: Str, take formula: Expression) fails ModelError {
+  add_named(edit @formulas, label, formula, :formula(label))
+}
+
+// Replacing a statement would let the order decide which one counts. Repeating one is harmless.
+fn add_named<T: Equal + Owned>(
+  edit statements: Map<Text, T>,
+  name: Str,
+  take statement: T,
+  source: Source,
+) fails ModelError {
+  if statements.get(name) is some(earlier) and earlier != statement {
+    fail ModelError { source, problem: :name_taken }
+  }
+
+  statements[name] = statement
+}
+
+fn syntax_error(source: Source, error: ParseError) -> ModelError {
+  ModelError { source, problem: :syntax(error) }
+}

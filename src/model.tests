@@ -1,0 +1,18 @@
+test "a name can't be given two meanings, though a statement can be repeated" {
+  var model = Model(["length", "time"])
+  model.declare("x", "length")
+  model.declare("x", "length^2 / length")
+  model.add_formula("f", "y = x")
+  model.add_formula("f", "y=(x)")
+  before = model
+  expect model.declare("x", "time") fails ModelError { problem: :name_taken, .. }
+  expect model.add_formula("f", "y = 2 * x") fails ModelError { problem: :name_taken, .. }
+  expect model == before
+}
+
+test "a syntax error names its statement" {
+  var model = Model([]), message = ""
+  model.add_formula("speed", "v = d /") catch e { message = "{e}" }
+  expect message == "formula speed: expected a number, a name or a (, on line 1, column 8"
+  expect model.declare("x", "2") fails ModelError { source: :declaration("x"), .. }
+}
