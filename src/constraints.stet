@@ -1,0 +1,223 @@
+// Walks a model's expression trees, and writes one linear equation for each thing that they
+// require.
+
+import ./builtins { Behavior, builtin }
+import ./constant { constant_value }
+import ./dimension { Dimension }
+import ./expression { Expression }
+import ./form { Form }
+import ./fraction { Fraction }
+import ./model { Model, ModelError, Problem, Source }
+import ./vector { Vector }
+
+// What's required of the expression at a place.
+pub type Rule =
+  | declared(Dimension)
+  | matches_other_terms
+  | sides_match
+  | matches_other_arguments(Text)
+  | pure_argument(Text)
+  | pure_exponent
+  | pure_under_variable_exponent
+
+// Where an equation came from. The path leads from the top of the statement's tree.
+pub data Origin { source: Source, path: List<Size>, rule: Rule }
+
+// The equations' indexes are the bases, then the variables, then unknowns for parts of expressions.
+// The declarations' equations come first.
+pub type System {
+  pub readonly names: List<Text>,
+  pub readonly base_count: Size,
+  pub readonly declaration_count: Size,
+  pub readonly equations: List<Vector> = [],
+  pub readonly origins: List<Origin> = [],
+  base_indexes: Map<Text, Size>,
+  variable_indexes: Map<Text, Size>,
+  next_index: Size,
+}
+
+pub fn System.of_model(model: Model) -> System fails ModelError {
+  variables = variables_to_leave_free_first(model)
+  var system = System {
+    names: model.bases + variables,
+    base_count: model.bases.size,
+    declaration_count: model.declarations.size,
+    base_indexes: numbered(model.bases, 0),
+    variable_indexes: numbered(variables, model.bases.size),
+    next_index: model.bases.size + variables.size,
+  }
+
+  for variable in model.declarations.keys().sorted() {
+    position = Position { source: :declaration(variable) }
+    dimension = model.declarations[variable]
+    declared = system.dimension_form(dimension, position)
+    system.equate(system.variable_form(variable), declared, position, :declared(dimension))
+  }
+
+  for label in model.formulas.keys().sorted() {
+    _ = system.walk(model.formulas[label], Position { source: :formula(label) })
+  }
+
+  system
+}
+
+// A user would rather declare an input than a variable that a formula `x = ...` works out.
+fn variables_to_leave_free_first(model: Model) -> List<Text> {
+  var variables = Set.of(model.declarations.keys()), outputs = Set<Text>()
+  for _, formula in model.formulas {
+    if formula is :compare(:equal, :variable(name), _) { outputs.add(name) }
+    formula.each_part(part => if part is :variable(name) { variables.add(name) })
+  }
+
+  variables.keys().sorted_by(name => (outputs.has(name), name[..]))
+}
+
+fn numbered(names: [Text], first: Size) -> Map<Text, Size> {
+  var indexes = Map<Text, Size>()
+  for at, name in names { indexes[name] = first + at }
+  indexes
+}
+
+// Where the walk has got to.
+data Position { source: Source, path: List<Size> = [] }
+
+fn Position.child(self, at: Size) -> Position { Position { ..self, path: @path + [at] } }
+
+fn Position.error(self, take problem: Problem) -> ModelError {
+  ModelError { source: @source, problem }
+}
+
+// Returns the expression's dimension, and adds the equations that it needs in order to have one.
+fn System.walk(edit self, expression: Expression, position: Position) -> Form fails ModelError {
+  match expression {
+    // Zero is the same in every unit, so it fits any dimension.
+    :number(value) => if value.is_zero() { @fresh_unknown() } else { Form.pure() }
+    :quantity(_, dimension) => @dimension_form(dimension, position)
+    :variable(name) => @variable_form(name)
+    :sum(_) => @walk_matching(expression, 0, position, :matches_other_terms)
+    :negate(_) => @walk_child(expression, 0, position)
+    :product(factors) => {
+      var product = Form.pure()
+      for at in 0..factors.size {
+        product = product.times(@walk_child(expression, at, position))
+      }
+
+      product
+    }
+    :reciprocal(_) => @walk_child(expression, 0, position).pow(Fraction(-1))
+    :power(_, _) => @walk_power(expression, position)
+    :compare(_, _, _) => {
+      left = @walk_child(expression, 0, position)
+      right = @walk_child(expression, 1, position)
+      @equate(left, right, position, :sides_match)
+      Form.pure()
+    }
+    :call(name, arguments) => {
+      function = builtin(name) else fail position.error(:unknown_function(name))
+      if not function.accepts(arguments.size) { fail position.error(:wrong_argument_count(name)) }
+      @walk_builtin(name, function.behavior, expression, position)
+    }
+  }
+}
+
+fn System.walk_child(edit self, parent: Expression, at: Size, position: Position) -> Form {
+  @walk(parent.child(at), position.child(at))
+}
+
+// Requires one child to have the given dimension.
+fn System.walk_as(
+  edit self,
+  needed: Form,
+  parent: Expression,
+  at: Size,
+  position: Position,
+  rule: Rule,
+) {
+  found = @walk_child(parent, at, position)
+  @equate(found, needed, position.child(at), rule)
+}
+
+// Requires the children from `first` on to match. Each is compared with a new unknown, and not with
+// its neighbor, so that one wrong term spoils one equation.
+fn System.walk_matching(
+  edit self,
+  parent: Expression,
+  first: Size,
+  position: Position,
+  rule: Rule,
+) -> Form {
+  if parent.child_count() == first + 1 { return @walk_child(parent, first, position) }
+  common = @fresh_unknown()
+  for at in first..parent.child_count() { @walk_as(common, parent, at, position, rule) }
+  common
+}
+
+fn System.walk_power(edit self, power: Expression, position: Position) -> Form {
+  constant = constant_value(power.child(1)) catch e { fail position.error(:bad_exponent(e)) }
+  if constant is some(exponent) { return @walk_child(power, 0, position).pow(exponent) }
+  @walk_as(Form.pure(), power, 0, position, :pure_under_variable_exponent)
+  @walk_as(Form.pure(), power, 1, position, :pure_exponent)
+  Form.pure()
+}
+
+fn System.walk_builtin(
+  edit self,
+  name: Str,
+  behavior: Behavior,
+  call: Expression,
+  position: Position,
+) -> Form {
+  match behavior {
+    :pure_numbers => {
+      for at in 0..call.child_count() {
+        @walk_as(Form.pure(), call, at, position, :pure_argument(name))
+      }
+
+      Form.pure()
+    }
+    :matching => @walk_matching(call, 0, position, :matches_other_arguments(name))
+    :angle => {
+      _ = @walk_matching(call, 0, position, :matches_other_arguments(name))
+      Form.pure()
+    }
+    :logical => {
+      for at in 0..call.child_count() { _ = @walk_child(call, at, position) }
+      Form.pure()
+    }
+    :root(degree) => @walk_child(call, 0, position).pow(Fraction(1, degree))
+    :power => @walk_power(call, position)
+    :choice => {
+      _ = @walk_child(call, 0, position)
+      @walk_matching(call, 1, position, :matches_other_arguments(name))
+    }
+    :rounding => {
+      if call.child_count() == 2 {
+        @walk_as(Form.pure(), call, 1, position, :pure_argument(name))
+      }
+
+      @walk_child(call, 0, position)
+    }
+  }
+}
+
+fn System.equate(edit self, left: Form, right: Form, position: Position, rule: Rule) {
+  @equations.push(left.equation_with(right))
+  @origins.push(Origin { source: position.source, path: position.path, rule })
+}
+
+fn System.fresh_unknown(edit self) -> Form {
+  @next_index += 1
+  Form.of_index(@next_index - 1)
+}
+
+fn System.variable_form(self, name: Str) -> Form { Form.of_index(@variable_indexes[name]) }
+
+fn System.dimension_form(self, dimension: Dimension, position: Position) -> Form {
+  var form = Form.pure()
+  for power in dimension.powers {
+    index = @base_indexes.get(power.name) else fail position.error(:unknown_base(power.name))
+    form = form.times(Form.of_index(index).pow(power.exponent))
+  }
+
+  form
+}
