@@ -1,0 +1,116 @@
+// What inference returns, and how it reads as text.
+
+import ./constraints { Rule }
+import ./dimension { Dimension, Power, product_text }
+import ./expression { Expression }
+import ./model { Source }
+
+pub data Report {
+  // Every variable that's declared or used, in order of name.
+  variables: Map<Text, Verdict>,
+
+  // A smallest set of variables whose declarations would settle all the others, once any conflicts
+  // are mended. Each of them may be given any dimension.
+  needs_declaration: List<Text>,
+
+  // This is empty only if the model has no contradiction.
+  conflicts: List<Conflict>,
+
+  // The statements that some contradiction involves, whether or not it's among the conflicts. No
+  // dimension is drawn from them.
+  set_aside: List<Source>,
+}
+
+// Returns none unless the variable has just one possible dimension.
+pub fn Report.dimension_of(self, variable: Str) -> Dimension? {
+  if @variables.get(variable) is some(:known(dimension)) { dimension } else { none }
+}
+
+pub type Verdict =
+  | known(Dimension)
+
+  // It follows from variables that need a declaration, of which it may be one.
+  | undetermined(GeneralDimension)
+
+  // It rests on a statement that was set aside.
+  | disputed
+
+// A fixed dimension, times powers of the dimensions of variables that aren't known.
+pub data GeneralDimension { variables: List<Power>, fixed: Dimension }
+
+// Places that can't all be satisfied, though all but any one of them can.
+pub data Conflict { places: List<Place> }
+
+pub data Place {
+  source: Source,
+
+  // The children to take from the top of the statement's tree, to reach the expression.
+  path: List<Size>,
+  expression: Expression,
+  rule: Rule,
+
+  // Whether the rest of the model points to this place. It's a hint about where to look first.
+  is_suspect: Bool,
+}
+
+pub Report is Shown {
+  fn text(self) -> Text {
+    var lines = @variables.map((name, verdict) => "{name}: {verdict}")
+    if not @needs_declaration.is_empty() {
+      lines.push("needs a declaration: {@needs_declaration.join(", ")}")
+    }
+
+    for conflict in @conflicts { lines.push("{conflict}") }
+    if not @set_aside.is_empty() {
+      lines.push("set aside: {@set_aside.map(source => "{source}").join(", ")}")
+    }
+
+    lines.join("\n")
+  }
+}
+
+pub Verdict is Shown {
+  fn text(self) -> Text {
+    match self {
+      :known(dimension) => "{dimension}"
+      :undetermined(general) => "undetermined, {general}"
+      :disputed => "disputed"
+    }
+  }
+}
+
+pub GeneralDimension is Shown {
+  fn text(self) -> Text {
+    variables = @variables.map(power => Power { ..power, name: "dim({power.name})" })
+    product_text(variables + @fixed.powers)
+  }
+}
+
+pub Conflict is Shown {
+  fn text(self) -> Text {
+    var text = "these can't all hold:"
+    for place in @places {
+      text.add("\n  {if place.is_suspect { "*" } else { "-" }} {place}")
+    }
+
+    text
+  }
+}
+
+pub Place is Shown {
+  fn text(self) -> Text {
+    part = "`{@expression}`"
+    requirement = match @rule {
+      :declared(dimension) => "{part} is {dimension}"
+      :matches_other_terms => "{part} must match the other terms of its sum"
+      :sides_match => "the sides of {part} must match"
+      :matches_other_arguments(function) => "{part} must match the other values in {function}"
+      :pure_argument(function) => "{part} must be a pure number, for {function}"
+      :pure_exponent => "{part} must be a pure number, as it's an exponent"
+      :pure_under_variable_exponent =>
+        "{part} must be a pure number, as its exponent isn't a constant"
+    }
+
+    "{@source}: {requirement}"
+  }
+}

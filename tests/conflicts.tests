@@ -1,0 +1,73 @@
+import dimensions { Report, infer }
+import ./models { model_of, report_of, verdict_of }
+
+fn suspects(report: Report) -> List<List<Text>> {
+  report.conflicts.map(conflict => {
+    conflict.places.filter(place => place.is_suspect).map(place => "{place.expression}")
+  })
+}
+
+test "a conflict lists just the places that it needs, and spares the rest of the model" {
+  var model = model_of(["d: length", "t: time", "m: mass"])
+  model.add_formula("speed", "v = d / t")
+  model.add_formula("limit", "v < 2 * d")
+  model.add_formula("momentum", "p = m * v")
+  model.add_formula("area", "a = d^2")
+  expect "{infer(model)}" == """
+    a: length^2
+    d: length
+    m: mass
+    p: disputed
+    t: time
+    v: disputed
+    these can't all hold:
+      - declaration of t: `t` is time
+      * formula limit: the sides of `v < 2 * d` must match
+      * formula speed: the sides of `v = d / t` must match
+    set aside: formula limit, formula speed
+    """
+}
+
+test "a variable isn't assigned by a majority, or by whichever formula comes first" {
+  lines = ["a: length", "t: time", "x = a", "x = t", "x = 2 * t", "x = 3 * t"]
+  expect verdict_of("x", lines) == "disputed"
+  expect suspects(report_of(lines)) == [["x = a"]]
+  expect report_of(lines).set_aside.size == 4
+}
+
+test "nothing is drawn from any part of a contradictory formula" {
+  expect verdict_of("x", ["a: length", "t: time", each("x = a + t", "x = log(a)", "x = a^t")])
+    == "disputed"
+}
+
+test "a variable that sound formulas settle keeps its dimension" {
+  expect verdict_of("x", ["a: length", "t: time", "x = a", "x * a = x * t"]) == "length"
+}
+
+test "two mistakes are both reported, even if they share a formula" {
+  report =
+    report_of(["d: length", "t: time", "m: mass", "v = d / t", "v = 2 * d / t", "v > m", "v > t"])
+  expect suspects(report).sorted() == [["v > m"], ["v > t"]]
+
+  // Here nothing vouches for the shared formula.
+  unsure = report_of(["d: length", "t: time", "m: mass", "v = d / t", "w = v + m", "x = v + t"])
+  expect unsure.conflicts.size == 2
+  expect suspects(unsure).any(found => found.has("m"))
+    and suspects(unsure).any(found => found.has("t"))
+}
+
+test "a place's path leads to its expression" {
+  report = report_of(["a: length", "x = 2 * log(a)"])
+  place = report.conflicts[0].places[1]
+  expect place.path == [1, 1, 0] and place.expression == :variable("a")
+  expect place.rule == :pure_argument("log")
+}
+
+test "a contradiction needs no declaration" {
+  expect report_of(["1 [length] < 1 [time]"]).conflicts[0].places.size == 1
+}
+
+test "a disputed variable isn't said to need a declaration" {
+  report = report_of(["a: length", "t: time", "x = a + t", "y = x * z"])
+  expect report.needs_declaration == ["z"] and report.variables["y"] == :disputed
+}

@@ -1,0 +1,21 @@
+// A short way to write a model in a test.
+
+import dimensions { Model, Report, infer }
+
+// A line is a declaration such as `x: length`, or else a formula, which is its own label.
+pub fn model_of(lines: [Str]) -> Model {
+  var model = Model(["length", "mass", "money", "time"])
+  for line in lines {
+    if line.cut(':') is (variable, some(dimension)) {
+      model.declare(variable, dimension)
+    } else {
+      model.add_formula(line, line)
+    }
+  }
+
+  model
+}
+
+pub fn report_of(lines: [Str]) -> Report { infer(model_of(lines)) }
+
+pub fn verdict_of(variable: Str, lines: [Str]) -> Text { "{report_of(lines).variables[variable]}" }
