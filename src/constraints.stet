@@ -7,7 +7,8 @@ import ./dimension { Dimension }
 import ./expression { Expression }
 import ./form { Form }
 import ./fraction { Fraction }
-import ./model { Model, ModelError, Problem, Source }
+import ./helpers { Scheme, callees_first }
+import ./model { Helper, Model, ModelError, Problem, Source }
 import ./vector { Vector }
 
 // What's required of the expression at a place.
@@ -19,6 +20,8 @@ pub type Rule =
   | pure_argument(Text)
   | pure_exponent
   | pure_under_variable_exponent
+  | fits_helper(Text)
+  | returned_by_helper(Text)
 
 // Where an equation came from. The path leads from the top of the statement's tree.
 pub data Origin { source: Source, path: List<Size>, rule: Rule }
@@ -31,6 +34,14 @@ pub type System {
   pub readonly declaration_count: Size,
   pub readonly equations: List<Vector> = [],
   pub readonly origins: List<Origin> = [],
+  pub readonly schemes: Map<Text, Scheme> = Map(),
+
+  // Each call of a helper, with the statement that makes it. A helper's own calls come before any
+  // call of it.
+  pub readonly calls: List<(Source, Text)> = [],
+
+  // The parameters of the helper whose body is being walked.
+  parameter_indexes: Map<Text, Size> = Map(),
   base_indexes: Map<Text, Size>,
   variable_indexes: Map<Text, Size>,
   next_index: Size,
@@ -54,6 +65,7 @@ pub fn System.of_model(model: Model) -> System fails ModelError {
     system.equate(system.variable_form(variable), declared, position, :declared(dimension))
   }
 
+  for name in callees_first(model) { system.add_helper(name, model.helpers[name]) }
   for label in model.formulas.keys().sorted() {
     _ = system.walk(model.formulas[label], Position { source: :formula(label) })
   }
@@ -69,6 +81,12 @@ fn variables_to_leave_free_first(model: Model) -> List<Text> {
     formula.each_part(part => if part is :variable(name) { variables.add(name) })
   }
 
+  for _, helper in model.helpers {
+    helper.body.each_part(part => {
+      if part is :variable(name) and not helper.parameters.has(name) { variables.add(name) }
+    })
+  }
+
   variables.keys().sorted_by(name => (outputs.has(name), name[..]))
 }
 
@@ -76,6 +94,21 @@ fn numbered(names: [Text], first: Size) -> Map<Text, Size> {
   var indexes = Map<Text, Size>()
   for at, name in names { indexes[name] = first + at }
   indexes
+}
+
+// The body's equations stay in the system, since they may also say something about the model's
+// variables, or contradict one another.
+fn System.add_helper(edit self, name: Str, helper: Helper) {
+  first_equation = @equations.size
+  first_parameter = @next_index
+  count = helper.parameters.size
+  @parameter_indexes = numbered(helper.parameters, first_parameter)
+  @next_index += count
+  returned = @fresh_unknown()
+  body = @walk(helper.body, Position { source: :helper(name) })
+  @parameter_indexes.clear()
+  equations = @equations[first_equation..] + [returned.equation_with(body)]
+  @schemes[name] = Scheme.of_body(equations, first_parameter, count, @base_count)
 }
 
 // Where the walk has got to.
@@ -112,6 +145,7 @@ fn System.walk(edit self, expression: Expression, position: Position) -> Form fa
       @equate(left, right, position, :sides_match)
       Form.pure()
     }
+    :call(name, _) if @schemes.has(name) => @walk_helper_call(name, expression, position)
     :call(name, arguments) => {
       function = builtin(name) else fail position.error(:unknown_function(name))
       if not function.accepts(arguments.size) { fail position.error(:wrong_argument_count(name)) }
@@ -200,6 +234,29 @@ fn System.walk_builtin(
   }
 }
 
+fn System.walk_helper_call(edit self, name: Str, call: Expression, position: Position) -> Form {
+  scheme = @schemes[name]
+  if call.child_count() != scheme.parameters.size {
+    fail position.error(:wrong_argument_count(name))
+  }
+
+  @calls.push((position.source, name))
+  var arguments = List<Form>()
+  for at, parameter in scheme.parameters {
+    arguments.push(@walk_child(call, at, position))
+    needed = parameter else continue
+    @equate(arguments[at], scheme.apply(needed, arguments), position.child(at), :fits_helper(name))
+  }
+
+  // The result gets an equation of its own, so that a conflict which relies on it lists the call.
+  returned = @fresh_unknown()
+  if scheme.result is some(form) {
+    @equate(returned, scheme.apply(form, arguments), position, :returned_by_helper(name))
+  }
+
+  returned
+}
+
 fn System.equate(edit self, left: Form, right: Form, position: Position, rule: Rule) {
   @equations.push(left.equation_with(right))
   @origins.push(Origin { source: position.source, path: position.path, rule })
@@ -210,7 +267,9 @@ fn System.fresh_unknown(edit self) -> Form {
   Form.of_index(@next_index - 1)
 }
 
-fn System.variable_form(self, name: Str) -> Form { Form.of_index(@variable_indexes[name]) }
+fn System.variable_form(self, name: Str) -> Form {
+  Form.of_index(@parameter_indexes.get(name) else @variable_indexes[name])
+}
 
 fn System.dimension_form(self, dimension: Dimension, position: Position) -> Form {
   var form = Form.pure()

@@ -36,6 +36,13 @@ pub fn Form.exponents(self) -> List<(Size, Fraction)> {
   @terms.map(entry => (entry.index, Fraction.from_big(entry.factor, @denominator)))
 }
 
+// Puts a form in place of each index.
+pub fn Form.substitute(self, form_of: fn(Size) -> Form) -> Form {
+  var product = Form.pure()
+  for (index, exponent) in @exponents() { product = product.times(form_of(index).pow(exponent)) }
+  product
+}
+
 fn reduced(take terms: Vector, denominator: Integer) -> Form {
   divisor = common_divisor(terms, denominator.magnitude).to_integer()
   divide(edit terms, divisor)

@@ -48,7 +48,12 @@ fn variable_indexes(system: System) -> List<Size> {
 
 fn disputed_sources(system: System, echelon: Echelon) -> Set<Source> {
   disputed = disputed_equations(echelon.dependencies, system.declaration_count)
-  Set.of(disputed.map(position => system.origins[position].source))
+  var sources = Set.of(disputed.map(position => system.origins[position].source))
+  for (caller, helper) in system.calls {
+    if sources.has(:helper(helper)) { sources.add(caller) }
+  }
+
+  sources
 }
 
 fn solution(system: System, echelon: Echelon, index: Size) -> Solution {
@@ -86,17 +91,31 @@ fn conflict(model: Model, system: System, contradiction: Contradiction) -> Confl
     panic("a contradiction's weights cancel every unknown, and leave a base dimension")
   }
 
-  Conflict {
-    places: contradiction.weights.map(weight => {
-      place(model, system.origins[weight.index], contradiction.suspects.has(weight.index))
-    }),
+  places = contradiction.weights.map(weight => {
+    place(model, system.origins[weight.index], contradiction.suspects.has(weight.index))
+  })
+
+  Conflict { helpers: helpers_behind(system, places), places }
+}
+
+fn helpers_behind(system: System, places: [Place]) -> List<Text> {
+  var helpers = Set<Text>()
+  for each in places {
+    if each.rule is :fits_helper(name) | :returned_by_helper(name) { helpers.add(name) }
   }
+
+  for _, (caller, callee) in reverse system.calls {
+    if caller is :helper(name) and helpers.has(name) { helpers.add(callee) }
+  }
+
+  helpers.keys().sorted()
 }
 
 fn place(model: Model, origin: Origin, is_suspect: Bool) -> Place {
   expression: Expression = match origin.source {
     :declaration(variable) => :variable(variable)
     :formula(label) => model.formulas[label].part_at(origin.path)
+    :helper(name) => model.helpers[name].body.part_at(origin.path)
   }
 
   Place { source: origin.source, path: origin.path, expression, rule: origin.rule, is_suspect }

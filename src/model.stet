@@ -1,4 +1,4 @@
-// What the user has said: base dimensions, declarations and formulas.
+// What the user has said: base dimensions, declarations, formulas and helper functions.
 
 import scan { ParseError }
 import ./constant { NumberError }
@@ -6,14 +6,16 @@ import ./dimension { Dimension }
 import ./expression { Expression }
 import ./parser { parse_dimension, parse_expression }
 
-// One statement of a model: a declaration by its variable, or a formula by its label.
-pub type Source = declaration(Text) | formula(Text)
+// One statement of a model: a declaration by its variable, a formula by its label, or a helper by
+// its name.
+pub type Source = declaration(Text) | formula(Text) | helper(Text)
 
 pub Source is Shown {
   fn text(self) -> Text {
     match self {
       :declaration(variable) => "declaration of {variable}"
       :formula(label) => "formula {label}"
+      :helper(name) => "helper {name}"
     }
   }
 }
@@ -28,6 +30,8 @@ pub type Problem =
   | unknown_function(Text)
   | wrong_argument_count(Text)
   | bad_exponent(NumberError)
+  | repeated_parameter(Text)
+  | recursive
 
 pub ModelError is Shown {
   fn text(self) -> Text {
@@ -38,6 +42,8 @@ pub ModelError is Shown {
       :unknown_function(name) => "there's no function called {name}"
       :wrong_argument_count(name) => "{name} is given the wrong number of arguments"
       :bad_exponent(error) => "{error}"
+      :repeated_parameter(name) => "it has two parameters called {name}"
+      :recursive => "it calls itself, directly or through other helpers"
     }
 
     "{@source}: {reason}"
@@ -50,7 +56,10 @@ pub type Model {
   internal bases: List<Text>,
   internal declarations: Map<Text, Dimension> = Map(),
   internal formulas: Map<Text, Expression> = Map(),
+  internal helpers: Map<Text, Helper> = Map(),
 }
+
+internal data Helper { parameters: List<Text>, body: Expression }
 
 // Starts a model over the given base dimensions, such as length or money.
 pub fn Model.new(bases: [Str]) -> Model {
@@ -78,6 +87,27 @@ pub fn Model.add_formula(edit self, label: Str, formula: Str) fails ModelError {
 
 pub fn Model.add_formula_tree(edit self, label: Str, take formula: Expression) fails ModelError {
   add_named(edit @formulas, label, formula, :formula(label))
+}
+
+// Adds a function that formulas and other helpers can call, each at its own dimensions. A name in
+// the body that isn't a parameter is one of the model's variables.
+pub fn Model.add_helper(edit self, name: Str, parameters: [Str], body: Str) fails ModelError {
+  parsed = parse_expression(body) catch e { fail syntax_error(:helper(name), e) }
+  @add_helper_tree(name, parameters, parsed)
+}
+
+pub fn Model.add_helper_tree(edit self, name: Str, parameters: [Str], take body: Expression)
+    fails ModelError {
+  var names = List<Text>()
+  for parameter in parameters {
+    if names.has(parameter) {
+      fail ModelError { source: :helper(name), problem: :repeated_parameter(parameter) }
+    }
+
+    names.push(parameter)
+  }
+
+  add_named(edit @helpers, name, Helper { parameters: names, body }, :helper(name))
 }
 
 // Replacing a statement would let the order decide which one counts. Repeating one is harmless.

@@ -16,8 +16,8 @@ pub data Report {
   // This is empty only if the model has no contradiction.
   conflicts: List<Conflict>,
 
-  // The statements that some contradiction involves, whether or not it's among the conflicts. No
-  // dimension is drawn from them.
+  // The statements that some contradiction involves, whether or not it's among the conflicts, and
+  // those that call such a helper. No dimension is drawn from them.
   set_aside: List<Source>,
 }
 
@@ -39,7 +39,12 @@ pub type Verdict =
 pub data GeneralDimension { variables: List<Power>, fixed: Dimension }
 
 // Places that can't all be satisfied, though all but any one of them can.
-pub data Conflict { places: List<Place> }
+pub data Conflict {
+  places: List<Place>,
+
+  // The helpers whose definitions those places rely on, directly or through other helpers.
+  helpers: List<Text>,
+}
 
 pub data Place {
   source: Source,
@@ -93,6 +98,10 @@ pub Conflict is Shown {
       text.add("\n  {if place.is_suspect { "*" } else { "-" }} {place}")
     }
 
+    if not @helpers.is_empty() {
+      text.add("\n  given the definition of {@helpers.join(", ")}")
+    }
+
     text
   }
 }
@@ -106,6 +115,8 @@ pub Place is Shown {
       :sides_match => "the sides of {part} must match"
       :matches_other_arguments(function) => "{part} must match the other values in {function}"
       :pure_argument(function) => "{part} must be a pure number, for {function}"
+      :fits_helper(helper) => "{part} must fit the signature of {helper}"
+      :returned_by_helper(helper) => "{part} has the dimension that {helper} returns"
       :pure_exponent => "{part} must be a pure number, as it's an exponent"
       :pure_under_variable_exponent =>
         "{part} must be a pure number, as its exponent isn't a constant"

@@ -2,11 +2,17 @@
 
 import dimensions { Model, Report, infer }
 
-// A line is a declaration such as `x: length`, or else a formula, which is its own label.
+// A line is a declaration such as `x: length`, a helper such as `f(a, b) := a * b`, or else a
+// formula, which is its own label.
 pub fn model_of(lines: [Str]) -> Model {
   var model = Model(["length", "mass", "money", "time"])
   for line in lines {
-    if line.cut(':') is (variable, some(dimension)) {
+    if line.cut_text(" := ") is (head, some(body)) {
+      (name, rest) = head.trim_suffix(")").cut('(')
+      parameters =
+        (rest else "").split(',').map(word => "{word.trim()}").filter(word => not word.is_empty())
+      model.add_helper(name, parameters.map(word => word[..]), body)
+    } else if line.cut(':') is (variable, some(dimension)) {
       model.declare(variable, dimension)
     } else {
       model.add_formula(line, line)
