@@ -32,6 +32,7 @@ pub type Fraction = fraction.Fraction
 pub type Report = report.Report
 pub type Verdict = report.Verdict
 pub type GeneralDimension = report.GeneralDimension
+pub type Signature = report.Signature
 pub type Conflict = report.Conflict
 pub type Place = report.Place
 pub type Source = model.Source

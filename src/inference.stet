@@ -11,8 +11,9 @@ import ./dimension { Dimension, Power }
 import ./elimination { Echelon, eliminate }
 import ./expression { Expression }
 import ./form { Form }
+import ./helpers { Scheme }
 import ./model { Model, ModelError, Source }
-import ./report { Conflict, GeneralDimension, Place, Report, Verdict }
+import ./report { Conflict, GeneralDimension, Place, Report, Signature, Verdict }
 
 pub fn infer(model: Model) -> Report fails ModelError {
   system = System.of_model(model)
@@ -31,10 +32,16 @@ pub fn infer(model: Model) -> Report fails ModelError {
   }
 
   echelon.solve_below(system.names.size)
+  solutions = Map.of(variable_indexes(system), index => (index, solution(system, echelon, index)))
   by_name = variable_indexes(system).sorted_by(index => system.names[index][..])
+  helpers = model.helpers.keys().filter(name => not set_aside.has(:helper(name))).sorted()
   Report {
-    variables: Map.of(by_name, index => {
-      (system.names[index], verdict(system, solution(system, echelon, index), free))
+    variables: Map.of(
+      by_name,
+      index => (system.names[index], verdict(system, solutions[index], free)),
+    ),
+    signatures: Map.of(helpers, name => {
+      (name, signature(system, system.schemes[name], model.helpers[name].parameters, solutions))
     }),
     needs_declaration: by_name.filter(index => free.has(index)).map(index => system.names[index]),
     conflicts: contradictions.map(contradiction => conflict(model, system, contradiction)),
@@ -66,7 +73,7 @@ fn solution(system: System, echelon: Echelon, index: Size) -> Solution {
 // `free` has the variables that the whole model leaves free. Any other variable in a solution is
 // there because statements were set aside.
 fn verdict(system: System, solution: Solution, free: Set<Size>) -> Verdict {
-  general = general_dimension(system, solution.form)
+  general = general_dimension(system, solution.form, Map())
   if solution.is_settled { return :known(general.fixed) }
   if solution.form.terms.all(entry => entry.index < system.base_count or free.has(entry.index)) {
     :undetermined(general)
@@ -75,15 +82,51 @@ fn verdict(system: System, solution: Solution, free: Set<Size>) -> Verdict {
   }
 }
 
-fn general_dimension(system: System, form: Form) -> GeneralDimension {
-  var bases = List<Power>(), variables = List<Power>()
+// The scheme, with what's known about the model's variables filled in.
+fn signature(
+  system: System,
+  scheme: Scheme,
+  names: [Text],
+  solutions: Map<Size, Solution>,
+) -> Signature {
+  var parameter_names = Map<Size, Text>()
+  for at, name in names { parameter_names[scheme.first_parameter + at] = name }
+  parameters = List.filled_by(names.size, at => {
+    scheme.parameters[at] else Form.of_index(scheme.first_parameter + at)
+  })
+
+  Signature {
+    parameters: parameters.map(
+      form => general_dimension(system, filled_in(form, solutions), parameter_names)
+    ),
+    result: scheme.result.map(
+      form => general_dimension(system, filled_in(form, solutions), parameter_names)
+    ),
+  }
+}
+
+fn filled_in(form: Form, solutions: Map<Size, Solution>) -> Form {
+  form.substitute(index => solutions.get(index)?.form else Form.of_index(index))
+}
+
+fn general_dimension(
+  system: System,
+  form: Form,
+  parameter_names: Map<Size, Text>,
+) -> GeneralDimension {
+  var bases = List<Power>(), variables = List<Power>(), parameters = List<Power>()
   for (index, exponent) in form.exponents() {
-    edit powers = if index < system.base_count { bases } else { variables }
-    powers.push(Power { name: system.names[index], exponent })
+    if index < system.base_count {
+      bases.push(Power { name: system.names[index], exponent })
+    } else if index < system.names.size {
+      variables.push(Power { name: system.names[index], exponent })
+    } else {
+      parameters.push(Power { name: parameter_names[index], exponent })
+    }
   }
 
   variables.sort_by(power => power.name[..])
-  GeneralDimension { variables, fixed: Dimension.product(bases) }
+  GeneralDimension { parameters, variables, fixed: Dimension.product(bases) }
 }
 
 fn conflict(model: Model, system: System, contradiction: Contradiction) -> Conflict {

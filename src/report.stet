@@ -9,6 +9,9 @@ pub data Report {
   // Every variable that's declared or used, in order of name.
   variables: Map<Text, Verdict>,
 
+  // Each helper that wasn't set aside, in order of name.
+  signatures: Map<Text, Signature>,
+
   // A smallest set of variables whose declarations would settle all the others, once any conflicts
   // are mended. Each of them may be given any dimension.
   needs_declaration: List<Text>,
@@ -35,8 +38,13 @@ pub type Verdict =
   // It rests on a statement that was set aside.
   | disputed
 
-// A fixed dimension, times powers of the dimensions of variables that aren't known.
-pub data GeneralDimension { variables: List<Power>, fixed: Dimension }
+// A fixed dimension, times powers of the dimensions of variables that aren't known and, in a
+// signature, of the helper's parameters. In text, those are written `dim(price)` and `'x`.
+pub data GeneralDimension { parameters: List<Power>, variables: List<Power>, fixed: Dimension }
+
+// The most general way to call a helper. A parameter that accepts anything stands for itself, and
+// any other is given in terms of earlier ones. The result is none if it fits anything, as 0 does.
+pub data Signature { parameters: List<GeneralDimension>, result: GeneralDimension? }
 
 // Places that can't all be satisfied, though all but any one of them can.
 pub data Conflict {
@@ -61,6 +69,7 @@ pub data Place {
 pub Report is Shown {
   fn text(self) -> Text {
     var lines = @variables.map((name, verdict) => "{name}: {verdict}")
+    for name, signature in @signatures { lines.push("{name}{signature}") }
     if not @needs_declaration.is_empty() {
       lines.push("needs a declaration: {@needs_declaration.join(", ")}")
     }
@@ -86,8 +95,16 @@ pub Verdict is Shown {
 
 pub GeneralDimension is Shown {
   fn text(self) -> Text {
+    parameters = @parameters.map(power => Power { ..power, name: "'{power.name}" })
     variables = @variables.map(power => Power { ..power, name: "dim({power.name})" })
-    product_text(variables + @fixed.powers)
+    product_text(parameters + variables + @fixed.powers)
+  }
+}
+
+pub Signature is Shown {
+  fn text(self) -> Text {
+    returned = @result.map(dimension => "{dimension}") else "any"
+    "({@parameters.map(parameter => "{parameter}").join(", ")}) -> {returned}"
   }
 }
 
