@@ -41,7 +41,7 @@ pub fn Dimension.exponent_of(self, base: Str) -> Fraction {
   @powers.first_where(power => power.name == base)?.exponent else Fraction(0)
 }
 
-pub fn Dimension.times(self, other: Dimension) -> Dimension {
+pub fn Dimension.times(take self, other: Dimension) -> Dimension {
   Dimension.product(@powers + other.powers)
 }
 

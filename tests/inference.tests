@@ -1,5 +1,5 @@
 import dimensions { Dimension, Expression, Fraction, Model, infer, parse_dimension }
-import ./models { report_of, verdict_of }
+import ./models { model_of, report_of, verdict_of }
 
 test "dimensions flow forward, backward and through simultaneous formulas" {
   report = report_of([
@@ -88,4 +88,12 @@ test "a model may be empty, or have no base dimensions" {
   expect "{infer(model)}" == ""
   model.add_formula("f", "y = log(x)")
   expect "{infer(model)}" == "x: 1\ny: 1"
+}
+
+test "a formula may be very long, or deep" {
+  var tree = Expression.variable("x"), model = model_of(["a: length"])
+  for _ in 0..1000 { tree = :sum([tree, :variable("a")]) }
+  model.add_formula_tree("deep", tree)
+  model.add_formula("long", "y{" + a".repeat(5000)}")
+  expect "{infer(model)}" == "a: length\nx: length\ny: length"
 }

@@ -1,0 +1,116 @@
+// Runs large models whose true dimensions are known, and prints how long each takes. An argument
+// sets the number of formulas.
+
+import dimensions { Dimension, Fraction, Model, Source, infer }
+import random { Rng }
+
+const bases: List<Text> = ["length", "mass", "money", "time"]
+const declared_count = 12
+
+data WrongAnswer { reason: Text }
+
+data Sample { model: Model, truth: List<Dimension>, wrong_formulas: List<Source> = [] }
+
+fn random_dimension(edit rng: Rng) -> Dimension {
+  var product = Dimension.pure()
+  for base in bases {
+    product = product.times(Dimension.base(base).pow(Fraction(rng.below(5) - 2)))
+  }
+
+  product
+}
+
+fn declared_sample(edit rng: Rng) -> Sample {
+  var sample = Sample { model: Model(bases.map(base => base[..])), truth: [] }
+  for n in 0..declared_count {
+    sample.truth.push(random_dimension(edit rng))
+    sample.model.declare_dimension("v{n}", sample.truth[n])
+  }
+
+  sample
+}
+
+// Each formula works out a variable from those among the `reach` before it. Half of them add a
+// second term, which links the model tightly. A mistake is a second term of the wrong dimension.
+fn spreadsheet(count: Size, reach: Size, mistake_every: Size?) -> Sample {
+  var rng = random.new(1)
+  var sample = declared_sample(edit rng)
+  sample.model.add_helper("blend", ["a", "b"], "sqrt(a * b)")
+  for n in declared_count..declared_count + count {
+    picks = List.filled_by(3, _ => n - 1 - rng.below(min(n, reach)))
+    (a, b, c) = (sample.truth[picks[0]], sample.truth[picks[1]], sample.truth[picks[2]])
+    (term, dimension) = match rng.below(3) {
+      0 => ("v{picks[0]} * v{picks[1]}", a.times(b))
+      1 => ("v{picks[0]} / v{picks[1]}", a.per(b))
+      else => ("blend(v{picks[0]}, v{picks[1]})", a.times(b).pow(Fraction(1, 2)))
+    }
+
+    is_mistake = mistake_every is some(gap) and n % gap == gap - 1
+    rate = if is_mistake {
+      dimension.per(c).times(Dimension.base("time"))
+    } else {
+      dimension.per(c)
+    }
+
+    extra = if is_mistake or n % 2 == 0 { " + 3 [{rate}] * v{picks[2]}" } else { "" }
+    sample.model.add_formula("f{n}", "v{n} = {term}{extra}")
+    sample.truth.push(dimension)
+    if is_mistake { sample.wrong_formulas.push(:formula("f{n}")) }
+  }
+
+  sample
+}
+
+// No formula settles anything alone, so all of them have to be solved together.
+fn simultaneous(count: Size) -> Sample {
+  var rng = random.new(2)
+  var sample = declared_sample(edit rng)
+  for _ in 0..count { sample.truth.push(random_dimension(edit rng)) }
+  for n in declared_count..sample.truth.size {
+    // The large power outweighs the others, so there's only one solution.
+    var product = "v{n}^5", dimension = sample.truth[n].pow(Fraction(5))
+    for _ in 0..4 {
+      other = rng.below(sample.truth.size)
+      product.add(" / v{other}")
+      dimension = dimension.per(sample.truth[other])
+    }
+
+    sample.model.add_formula("f{n}", "{product} = 1 [{dimension}]")
+  }
+
+  sample
+}
+
+fn run(title: Str, sample: Sample) {
+  start = Clock.monotonic()
+  report = infer(sample.model)
+  elapsed = Clock.monotonic() - start
+  for n, expected in sample.truth {
+    found = report.dimension_of("v{n}")
+    if found != expected and (found is not none or sample.wrong_formulas.is_empty()) {
+      fail WrongAnswer { reason: "{title}: v{n} should be {expected}" }
+    }
+  }
+
+  if not report.conflicts.all(
+    conflict => conflict.places.any(place => sample.wrong_formulas.has(place.source))
+  ) {
+    fail WrongAnswer { reason: "{title}: a conflict lists only sound formulas" }
+  }
+
+  if not sample.wrong_formulas.all(source => report.set_aside.has(source)) {
+    fail WrongAnswer { reason: "{title}: a wrong formula was believed" }
+  }
+
+  Console.print("{title}: {report.conflicts.size} conflicts, in {elapsed.ms()} ms")
+}
+
+fn main() {
+  count = Size(Env.args().first()?.to_int() else 200)
+  run("spreadsheet", spreadsheet(count, count, none))
+  run("deep spreadsheet", spreadsheet(count, 12, none))
+  run("one mistake", spreadsheet(count, count, count))
+  run("five mistakes", spreadsheet(count, count, count / 5))
+  run("all mistakes", spreadsheet(count, count, 1))
+  run("simultaneous", simultaneous(count))
+}
