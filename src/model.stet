@@ -110,6 +110,16 @@ pub fn Model.add_helper_tree(edit self, name: Str, parameters: [Str], take body:
   add_named(edit @helpers, name, Helper { parameters: names, body }, :helper(name))
 }
 
+// Takes a statement out, to replace it or to see what the model says without it. Returns whether it
+// was there.
+pub fn Model.remove(edit self, source: Source) -> Bool {
+  match source {
+    :declaration(variable) => @declarations.swap_remove(variable) is not none
+    :formula(label) => @formulas.swap_remove(label) is not none
+    :helper(name) => @helpers.swap_remove(name) is not none
+  }
+}
+
 // Replacing a statement would let the order decide which one counts. Repeating one is harmless.
 fn add_named<T: Equal + Owned>(
   edit statements: Map<Text, T>,

@@ -16,3 +16,14 @@ test "a syntax error names its statement" {
   expect message == "formula speed: expected a number, a name or a (, on line 1, column 8"
   expect model.declare("x", "2") fails ModelError { source: :declaration("x"), .. }
 }
+
+test "a statement that's removed leaves no trace, and frees its name" {
+  var model = Model(["length"])
+  model.declare("x", "length")
+  model.add_formula("x", "y = x")
+  model.add_helper("x", ["a"], "a")
+  expect model.remove(:declaration("x")) and not model.remove(:declaration("x"))
+  expect model.remove(:formula("x")) and model.remove(:helper("x"))
+  expect model == Model(["length"])
+  model.declare("x", "length^2")
+}
