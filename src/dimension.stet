@@ -45,7 +45,7 @@ pub fn Dimension.times(take self, other: Dimension) -> Dimension {
   Dimension.product(@powers + other.powers)
 }
 
-pub fn Dimension.per(self, other: Dimension) -> Dimension { @times(other.pow(Fraction(-1))) }
+pub fn Dimension.per(take self, other: Dimension) -> Dimension { @times(other.pow(Fraction(-1))) }
 
 pub fn Dimension.pow(self, exponent: Fraction) -> Dimension {
   Dimension.product(@powers.map(power => Power {
