@@ -3,6 +3,9 @@
 ## Open questions
 - **What does a variable get when formulas contradict one another?** The spec doesn't say. Any formula of a contradiction could be the wrong one, so none of them is believed, even if it has the majority on its side. One slip in a tightly linked model can therefore leave many variables without a dimension until it's mended.
 - **Can a declaration be the mistake?** It's listed in a conflict that needs it, but it's taken as true, so a declared variable always keeps its dimension.
+- **Can a helper's definition be the mistake?** If a call doesn't fit, the call is blamed, and the helper's other calls are still believed. The conflict names the helper. A helper is set aside, with all its callers, only when a place in its own body is part of a contradiction.
+- **Does `price = 12` say that price is a pure number?** It's taken to, as `x + 1` does. A number with a dimension is written `12 [money]`.
+- **Are recursive helpers needed?** They're refused with an error, since formulas seldom have them.
 - **Which variables "still need a declaration"?** There's usually a choice. It's taken to mean a smallest set that would settle all the others.
 
 ## Rules that must always hold
@@ -13,3 +16,13 @@
 5. The order of my formulas makes no difference to anything in the report.
 6. A helper function can be called at every dimension that its body allows, and at no other.
 7. Declaring the variables that I'm asked for settles all the rest, and I'm asked for no more than that takes.
+
+## Other rules
+- There can be exponentially many conflicts, so the report aims at one for each mistake. Leaving out all of their suspects leaves no contradiction. If leaving out one place would mend the model, there's one conflict, and its suspects are all such places. A declaration is never a suspect.
+- Changing the formulas' labels may change which conflicts are listed, but never a dimension or a signature.
+- The variables to declare are chosen first from those that no formula `x = ...` works out, and then by name.
+- A constant exponent is numbers joined by `+ - * /` and whole powers. Anything else counts as a variable exponent, even `sqrt(4)`, or a helper's parameter that's always passed a number. A constant exponent that divides by zero is an error.
+- A helper with the name of a built-in function takes its place. A parameter hides a variable of the same name.
+- Repeating a statement exactly is accepted.
+- Comparisons don't chain. Write `and(a < b, b < c)`.
+- Text may nest 256 deep, and a number in it or a power in a constant exponent may have about 5,000 digits, so that a short formula can't exhaust the stack or the memory as it's read. A tree that the caller builds is limited only by the stack.
