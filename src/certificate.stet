@@ -39,8 +39,6 @@ pub fn unbalanced_base(equations: [Vector], weights: [Entry], base_count: Size) 
   if sum[1..].any(entry => entry.index == first.index) { return none }
   prove every values: List<Integer> {
     if is_along(values, first.index, base_count) { total(sum, values) != 0 }
-  } by {
-    only_the_first_counts(sum, values)
   }
 
   first.index
@@ -127,12 +125,6 @@ fn weighted_sum(equations: [Vector], weights: [Entry]) -> Vector {
         weighted_sum(equations, weights[half..]),
       )
     }
-  }
-}
-
-proof fn only_the_first_counts(vector: [Entry], values: [Integer]) {
-  claim if vector.size > 0 and every entry in vector[1..] { value_at(values, entry.index) == 0 } {
-    total(vector, values) == vector[0].factor.value() * value_at(values, vector[0].index)
   }
 }
 
