@@ -71,3 +71,25 @@ test "a disputed variable isn't said to need a declaration" {
   report = report_of(["a: length", "t: time", "x = a + t", "y = x * z"])
   expect report.needs_declaration == ["z"] and report.variables["y"] == :disputed
 }
+
+test "every separate mistake gets a conflict of its own" {
+  slips = List.filled_by(each(3, 40), n => "a^{n + 1} < t")
+  var model = model_of(["a: length", "t: time"])
+  for slip in slips { model.add_formula(slip, slip) }
+  expect suspects(infer(model)).map(found => found.join(", ")).sorted() == slips.sorted()
+}
+
+test "a place says what's required of it" {
+  (formula, expected) = each(
+    ("max(a, t)", "`t` must match the other values in max"),
+    ("if(a, a, t)", "`t` must match the other values in if"),
+    ("ln(t)", "`t` must be a pure number, for ln"),
+    ("round(a, t)", "`t` must be a pure number, for round"),
+    ("2^t", "`t` must be a pure number, as it's an exponent"),
+    ("t^n", "`t` must be a pure number, as its exponent isn't a constant"),
+    ("twice(a) < t", "`twice(a)` has the dimension that twice returns"),
+  )
+
+  report = report_of(["a: length", "t: time", "twice(p) := 2 * p", formula])
+  expect report.conflicts[0].places.any(place => "{place}" == "formula {formula}: {expected}")
+}

@@ -33,3 +33,19 @@ test "a signature uses what the rest of the model says about a variable" {
 test "a contradictory helper has no signature" {
   expect report_of(["f(p) := log(p) * (p + 1 [time])", "g(p) := p"]).signatures.keys() == ["g"]
 }
+
+test "a parameter uses what the rest of the model says about a variable" {
+  (line, expected) = each(
+    ("t: time", "(time) -> time"),
+    ("2 * t = sqrt(9 [money])", "(money^(1/2)) -> money^(1/2)"),
+    ("t = u^2", "(dim(u)^2) -> dim(u)^2"),
+    ("t > 0", "(dim(t)) -> dim(t)"),
+  )
+
+  expect "{report_of(["f(p) := p + t", line]).signatures["f"]}" == expected
+}
+
+test "a signature draws nothing from a formula that's set aside" {
+  report = report_of(["f(p) := p + t", "t = 1 [time]", "t = 1 [length]"])
+  expect "{report.signatures["f"]}" == "(dim(t)) -> dim(t)"
+}

@@ -1,0 +1,24 @@
+import ./models { report_of }
+
+fn refusal(lines: [Str]) -> Text {
+  _ = report_of(lines) catch e { return "{e}" }
+  "accepted"
+}
+
+test refusal {
+  ["x: time", "x: mass"]      => "declaration of x: there's already a different one"
+  ["x: lenght"]               => "declaration of x: lenght isn't one of the model's base dimensions"
+  ["lgo(x)"]                  => "formula lgo(x): there's no function called lgo"
+  ["sqrt()"]                  => "formula sqrt(): sqrt is given the wrong number of arguments"
+  ["f(a) := a", "g() := f()"] => "helper g: f is given the wrong number of arguments"
+  ["x^(1/0)"]                 => "formula x^(1/0): an exponent divides by zero"
+  ["x^2^2^99"]                => "formula x^2^2^99: a number has more than 5000 digits"
+  ["f(a, a) := a"]            => "helper f: it has two parameters called a"
+  ["f(a) := f(a)"]            => "helper f: it calls itself, directly or through other helpers"
+  ["f(a) := a +"]             => "helper f: expected a number, a name or a (, on line 1, column 4"
+}
+
+test "a number may have 5,000 digits, and no more" {
+  expect refusal(["9".repeat(5000)]) == "accepted"
+  expect refusal(["9".repeat(5001)]).contains("a number has more than 5000 digits")
+}
