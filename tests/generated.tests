@@ -1,87 +1,9 @@
 // Compares the package with the plain checker, on small random models.
 
-import dimensions { Dimension, Expression, Fraction, Model, Report, Source, infer }
-import random { Rng }
-import ./plain { Statement, check, exponents_of, symbol }
-
-const variables: List<Text> = ["a", "b", "c", "d", "e", "g"]
-
-// The first parameter hides one of the variables.
-const parameters: List<Text> = ["a", "p"]
-
-fn random_fraction(edit rng: Rng) -> Fraction { Fraction(rng.below(6) - 2, 1 + rng.below(3)) }
-
-fn random_dimension(edit rng: Rng) -> Dimension {
-  length = Dimension.base("length").pow(Fraction(rng.below(2)))
-  length.times(Dimension.base("time").pow(random_fraction(edit rng)))
-}
-
-fn random_tree(edit rng: Rng, depth: Int, names: [Text], helper_count: Int) -> Expression {
-  if depth == 0 or rng.below(4) == 0 {
-    return match rng.below(20) {
-      0 => :number(Fraction(0))
-      1 => :number(Fraction(2))
-      2 => :quantity(Fraction(3), random_dimension(edit rng))
-      else => :variable(names[rng.below(names.size)])
-    }
-  }
-
-  left = random_tree(edit rng, depth - 1, names, helper_count)
-  right = random_tree(edit rng, depth - 1, names, helper_count)
-  match rng.below(16) {
-    0 => :sum([left, right])
-    1 => :sum([left, :negate(right), :variable(names[rng.below(names.size)])])
-    2 => :call("max", [left, right])
-    3 => :call("log", [left])
-    4 => :call("sqrt", [left])
-    5 => :power(left, :variable(names[rng.below(names.size)]))
-    6 | 7 => :power(left, :number(random_fraction(edit rng)))
-    8..=10 if helper_count > 0 => :call("f{rng.below(helper_count)}", [left, right])
-    11 | 12 => :product([left, :reciprocal(right)])
-    else => :product([left, right])
-  }
-}
-
-fn random_statements(seed: u64) -> List<Statement> {
-  var rng = random.new(seed), statements = List<Statement>()
-  for name in variables {
-    if rng.below(3) > 0 { continue }
-    declared = Expression.quantity(Fraction(1), random_dimension(edit rng))
-    statements.push(Statement {
-      source: :declaration(name),
-      tree: :compare(:equal, :variable(name), declared),
-    })
-  }
-
-  helper_count = rng.below(3)
-  for n in 0..helper_count {
-    body = random_tree(edit rng, 2, parameters + parameters + ["g"], n)
-    statements.push(Statement { source: :helper("f{n}"), parameters, tree: body })
-  }
-
-  for n in 0..1 + rng.below(4) {
-    left = Expression.variable(variables[rng.below(variables.size)])
-    right = random_tree(edit rng, 1 + rng.below(2), variables, helper_count)
-    statements.push(Statement { source: :formula("{n}"), tree: :compare(:equal, left, right) })
-  }
-
-  statements
-}
-
-fn model_from(statements: [Statement]) -> Model {
-  var model = Model(["time", "length"])
-  for statement in statements {
-    match (statement.source, statement.tree) {
-      (:declaration(name), :compare(_, _, :quantity(_, declared))) =>
-        model.declare_dimension(name, declared)
-      (:declaration(_), _) => panic("a declaration compares its variable with a quantity")
-      (:formula(label), tree) => model.add_formula_tree(label, tree)
-      (:helper(name), tree) => model.add_helper_tree(name, parameters.map(each => each[..]), tree)
-    }
-  }
-
-  model
-}
+import dimensions { Dimension, Expression, Relation, Source, infer }
+import random
+import ./plain { Statement, check, exponents_of, list_functions, pure_functions, symbol }
+import ./samples { model_from, random_dimension, random_statements, variables }
 
 test "there's a conflict exactly when the model has no solution" (seed: u64) {
   statements = random_statements(seed)
@@ -213,4 +135,25 @@ test "the random models cover sound, open and contradictory cases" {
   expect reports.count(report => report.conflicts.size > 1) > 10
   expect reports.count(report => report.conflicts.any(each => not each.helpers.is_empty())) > 10
   expect reports.any(report => report.set_aside.any(source => source is :helper(_)))
+}
+
+test "the random models use every function and comparison, and helpers of every size" {
+  statements = List.filled_by(300, seed => random_statements(u64(seed))).flat_map(each => each)
+  others: List<Text> = [
+    "abs", "floor", "ceil", "round", "sqrt", "cbrt", "pow", "mod", "atan2", "if", "sign", "not",
+    "and", "or",
+  ]
+
+  for name in pure_functions + list_functions + others {
+    expect statements.any(statement => calls(statement.tree, name))
+  }
+
+  for relation in Relation.all {
+    expect statements.any(statement => statement.tree is :compare(used, _, _) and used == relation)
+  }
+
+  helpers = statements.filter(statement => statement.source is :helper(_))
+  for count in 0..=3 {
+    expect helpers.count(helper => helper.parameters.size == count) > 10
+  }
 }

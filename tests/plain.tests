@@ -1,9 +1,18 @@
 // A slow, plain checker, written from the spec's words and sharing none of the package's logic. It
 // expands every call of a helper, and does its algebra modulo a large prime.
 
+import big { Integer }
 import dimensions { Dimension, Expression, Fraction, Place, Source }
 
 const prime = 2_147_483_647
+
+// The README's table of functions.
+pub const pure_functions: List<Text> = [
+  "log", "ln", "log2", "log10", "exp", "sin", "cos", "tan", "asin", "acos", "atan", "sinh", "cosh",
+  "tanh",
+]
+
+pub const list_functions: List<Text> = ["min", "max", "sum", "mean", "hypot"]
 
 pub data Statement { source: Source, parameters: List<Text> = [], tree: Expression }
 
@@ -20,10 +29,30 @@ fn inverse(n: Int) -> Int {
   product
 }
 
+fn remainder(n: Integer) -> Int {
+  n.div_rem_floor(Integer.from_int(prime))?.remainder.to_int() else panic("it's below the prime")
+}
+
 fn residue(fraction: Fraction) -> Int {
-  top = fraction.numerator.to_int() else panic("the samples' exponents are small")
-  bottom = fraction.denominator.to_int() else panic("the samples' exponents are small")
-  top.floor_mod(prime) * inverse(bottom) % prime
+  remainder(fraction.numerator) * inverse(remainder(fraction.denominator)) % prime
+}
+
+// The samples' constant exponents have no powers in them, and don't divide by zero.
+fn constant(tree: Expression) -> Int? {
+  var parts = List<Int>()
+  for at in 0..tree.child_count() { parts.push(try constant(tree.child(at))) }
+  match tree {
+    :number(value) => residue(value)
+    :sum(_) => parts.sum() % prime
+    :negate(_) => (-parts[0]).floor_mod(prime)
+    :reciprocal(_) => inverse(parts[0])
+    :product(_) => {
+      var product = 1
+      for part in parts { product = product * part % prime }
+      product
+    }
+    else => none
+  }
 }
 
 // Returns a * b^n.
@@ -118,27 +147,73 @@ fn Checker.measure(
     :variable(name) => arguments.get(name) else symbol(name)
     :negate(_) => parts[0]
     :reciprocal(_) => times_power(Map(), parts[0], -1)
-    :product(_) => times_power(parts[0], parts[1], 1)
-    :power(_, :number(exponent)) => times_power(Map(), parts[0], residue(exponent))
-    :call("sqrt", _) => times_power(Map(), parts[0], inverse(2))
-    :sum(_) | :call("max", _) => {
-      common = @unknown()
-      for at, each in parts { @require_at(spot.child(at), each, common) }
-      common
+    :product(_) => {
+      var product = Exponents()
+      for part in parts { product = times_power(product, part, 1) }
+      product
     }
-    :power(_, _) | :call("log", _) => {
-      for at, each in parts { @require_at(spot.child(at), each, Map()) }
-      Map()
-    }
+    :power(_, exponent) => @raise(parts, exponent, spot)
+    :sum(_) => @common(parts, 0, spot)
     :compare(_, _, _) => {
       @require_at(spot, parts[0], parts[1])
       Map()
     }
-    :call(name, _) => {
-      helper = @statements.first_where(each => each.source == :helper(name)) else return @unknown()
+    :call(name, trees) => {
+      helper = @statements.first_where(each => each.source == :helper(name))
+        else return @call_builtin(name, trees, parts, spot)
+
       var passed = Map<Text, Exponents>()
       for at, parameter in helper.parameters { passed[parameter] = parts[at] }
       @measure(helper.tree, Spot { source: none }, passed)
     }
   }
+}
+
+fn Checker.call_builtin(
+  edit self,
+  name: Str,
+  trees: [Expression],
+  parts: [Exponents],
+  spot: Spot,
+) -> Exponents {
+  if list_functions.has(name) { return @common(parts, 0, spot) }
+  if pure_functions.has(name) {
+    for at, part in parts { @require_at(spot.child(at), part, Map()) }
+    return Map()
+  }
+
+  match name {
+    "abs" | "floor" | "ceil" => parts[0]
+    "sqrt" => times_power(Map(), parts[0], inverse(2))
+    "cbrt" => times_power(Map(), parts[0], inverse(3))
+    "pow" => @raise(parts, trees[1], spot)
+    "mod" => @common(parts, 0, spot)
+    "if" => @common(parts, 1, spot)
+    "sign" | "not" | "and" | "or" => Map()
+    "atan2" => {
+      _ = @common(parts, 0, spot)
+      Map()
+    }
+    "round" => {
+      if parts.get(1) is some(digits) { @require_at(spot.child(1), digits, Map()) }
+      parts[0]
+    }
+
+    // This is a helper that the test has left out.
+    else => @unknown()
+  }
+}
+
+fn Checker.raise(edit self, parts: [Exponents], exponent: Expression, spot: Spot) -> Exponents {
+  if constant(exponent) is some(n) { return times_power(Map(), parts[0], n) }
+  for at, part in parts { @require_at(spot.child(at), part, Map()) }
+  Map()
+}
+
+// The one dimension that the parts from `first` on must have.
+fn Checker.common(edit self, parts: [Exponents], first: Size, spot: Spot) -> Exponents {
+  if parts.size == first + 1 { return parts[first] }
+  shared = @unknown()
+  for at in first..parts.size { @require_at(spot.child(at), parts[at], shared) }
+  shared
 }

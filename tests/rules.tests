@@ -3,17 +3,11 @@
 
 import dimensions { ModelError }
 import ./models { report_of }
+import ./plain { list_functions, pure_functions }
 
 fn signature_of(body: Str) -> Text { "{report_of(["f(a, b, c) := {body}"]).signatures["f"]}" }
 
 const relations: List<Text> = ["=", "==", "!=", "<", "<=", ">", ">="]
-
-const pure_functions: List<Text> = [
-  "log", "ln", "log2", "log10", "exp", "sin", "cos", "tan", "asin", "acos", "atan", "sinh", "cosh",
-  "tanh",
-]
-
-const list_functions: List<Text> = ["min", "max", "sum", "mean", "hypot"]
 
 test "every comparison needs sides that match, and is pure" {
   expect signature_of("a {each(relations)} b") == "('a, 'a, 'c) -> 1"

@@ -1,0 +1,138 @@
+// Small random models, which use every operator and built-in function.
+
+import dimensions { Dimension, Expression, Fraction, Model, Relation }
+import random { Rng }
+import ./plain { Statement, list_functions, pure_functions }
+
+pub const variables: List<Text> = ["a", "b", "c", "d", "e", "g"]
+
+// They aren't in order of name, and one of them hides a variable.
+const parameter_names: List<Text> = ["p", "a", "q"]
+
+fn pick(edit rng: Rng, names: [Text]) -> Text { names[rng.below(names.size)] }
+
+fn random_fraction(edit rng: Rng) -> Fraction { Fraction(rng.below(6) - 2, 1 + rng.below(3)) }
+
+fn random_relation(edit rng: Rng) -> Relation { Relation.all[rng.below(Relation.all.size)] }
+
+pub fn random_dimension(edit rng: Rng) -> Dimension {
+  length = Dimension.base("length").pow(Fraction(rng.below(2)))
+  length.times(Dimension.base("time").pow(random_fraction(edit rng)))
+}
+
+// What a tree may mention: some names, and the helpers f0, f1 and so on, by how many parameters
+// each has.
+data Scope { names: List<Text>, helper_sizes: List<Size> }
+
+fn random_leaf(edit rng: Rng, scope: Scope) -> Expression {
+  match rng.below(20) {
+    0 => :number(Fraction(0))
+    1 => :number(Fraction(2))
+    2 => :quantity(Fraction(3), random_dimension(edit rng))
+    else => :variable(pick(edit rng, scope.names))
+  }
+}
+
+fn random_exponent(edit rng: Rng, scope: Scope) -> Expression {
+  number = Expression.number(random_fraction(edit rng))
+  match rng.below(9) {
+    0 | 1 => :variable(pick(edit rng, scope.names))
+    2 => :product([number, :variable(pick(edit rng, scope.names))])
+    3 => :sum([:number(Fraction(1)), :negate(number)])
+    4 => :product([number, :reciprocal(:number(Fraction(3)))])
+    else => number
+  }
+}
+
+fn random_tree(edit rng: Rng, depth: Int, scope: Scope) -> Expression {
+  if depth == 0 or rng.below(4) == 0 { return random_leaf(edit rng, scope) }
+  left = random_tree(edit rng, depth - 1, scope)
+  right = random_tree(edit rng, depth - 1, scope)
+  parts: List<Expression> = [left, right, random_leaf(edit rng, scope)]
+  match rng.below(24) {
+    0 => :sum([left, right])
+    1 => :sum([left, :negate(right), parts[2]])
+    2 => :compare(random_relation(edit rng), left, right)
+    3..=5 => :power(left, random_exponent(edit rng, scope))
+    6 => :call("pow", [left, random_exponent(edit rng, scope)])
+    7..=13 => random_builtin_call(edit rng, parts)
+    14..=18 if not scope.helper_sizes.is_empty() => {
+      helper = rng.below(scope.helper_sizes.size)
+      :call("f{helper}", parts[..scope.helper_sizes[helper]])
+    }
+    19 | 20 => :product([left, :reciprocal(right)])
+    21 => if rng.below(2) == 0 {
+      :sum(parts[..rng.below(2)])
+    } else {
+      :product(parts[rng.below(4)..])
+    }
+    else => :product([left, right])
+  }
+}
+
+fn random_builtin_call(edit rng: Rng, parts: [Expression]) -> Expression {
+  (name, count) = match rng.below(12) {
+    0 | 1 => (pick(edit rng, pure_functions), 1)
+    2 | 3 => (pick(edit rng, list_functions), 1 + rng.below(3))
+    4 => (pick(edit rng, ["log", "round"]), 1 + rng.below(2))
+    5 => (pick(edit rng, ["mod", "atan2"]), 2)
+    6 => (pick(edit rng, ["and", "or"]), 1 + rng.below(3))
+    7 => (pick(edit rng, ["if"]), 3)
+    8 | 9 => (pick(edit rng, ["sqrt", "cbrt"]), 1)
+    else => (pick(edit rng, ["abs", "floor", "ceil", "sign", "not"]), 1)
+  }
+
+  :call(name, parts[..count])
+}
+
+pub fn random_statements(seed: u64) -> List<Statement> {
+  var rng = random.new(seed), statements = List<Statement>()
+  for name in variables {
+    if rng.below(3) > 0 { continue }
+    declared = Expression.quantity(Fraction(1), random_dimension(edit rng))
+    statements.push(Statement {
+      source: :declaration(name),
+      tree: :compare(:equal, :variable(name), declared),
+    })
+  }
+
+  var helper_sizes = List<Size>()
+  for n in 0..rng.below(3) {
+    parameters = copy parameter_names[..rng.below(4)]
+    scope = Scope { names: parameters + parameters + ["g", "e"], helper_sizes }
+    body = random_tree(edit rng, 2, scope)
+    statements.push(Statement { source: :helper("f{n}"), parameters, tree: body })
+    helper_sizes.push(parameters.size)
+  }
+
+  scope = Scope { names: variables, helper_sizes }
+  for n in 0..1 + rng.below(4) {
+    left = Expression.variable(pick(edit rng, variables))
+    right = random_tree(edit rng, 1 + rng.below(2), scope)
+    tree: Expression = match rng.below(8) {
+      0 => right
+      1 | 2 => :compare(random_relation(edit rng), right, left)
+      else => :compare(:equal, left, right)
+    }
+
+    statements.push(Statement { source: :formula("{n}"), tree })
+  }
+
+  statements
+}
+
+pub fn model_from(statements: [Statement]) -> Model {
+  var model = Model(["time", "length"])
+  for statement in statements {
+    match (statement.source, statement.tree) {
+      (:declaration(name), :compare(_, _, :quantity(_, declared))) =>
+        model.declare_dimension(name, declared)
+      (:declaration(_), _) => panic("a declaration compares its variable with a quantity")
+      (:formula(label), tree) => model.add_formula_tree(label, tree)
+      (:helper(name), tree) =>
+        model.add_helper_tree(name, statement.parameters.map(each => each[..]), tree)
+    }
+  }
+
+  model
+}
