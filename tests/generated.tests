@@ -2,7 +2,10 @@
 
 import dimensions { Dimension, Expression, Relation, Source, infer }
 import random
-import ./plain { Statement, check, exponents_of, list_functions, pure_functions, symbol }
+import ./plain {
+  PlainSignature, Statement, check, exponents_of, general_exponents, list_functions, pure_functions,
+  symbol,
+}
 import ./samples { model_from, random_dimension, random_statements, variables }
 
 test "there's a conflict exactly when the model has no solution" (seed: u64) {
@@ -33,6 +36,49 @@ test "a sound model's variable is known exactly when it has one possible dimensi
     expected = if is_settled { some(simplest) } else { none }
     expect report.dimension_of(name).map(dimension => exponents_of(dimension)) == expected
   }
+}
+
+test "every verdict is what the statements that weren't set aside imply" (seed: u64) {
+  statements = random_statements(seed)
+  report = infer(model_from(statements))
+  whole = check(statements)
+  believed = check(statements, ignoring: report.set_aside)
+  expect believed.is_solvable
+  expect report.variables.keys() == whole.variables
+  free = whole.variables.filter(name => whole.simplify(symbol(name)) == symbol(name))
+  expect report.needs_declaration == free
+  for name, verdict in report.variables {
+    simplest = believed.simplify(symbol(name))
+    open = simplest.keys().filter(each => not each.starts_with("~"))
+    match verdict {
+      :known(dimension) => expect exponents_of(dimension) == simplest
+      :undetermined(general) => {
+        expect general_exponents(general) == simplest
+        expect not open.is_empty() and open.all(each => free.has(each))
+        expect general.variables.map(power => power.name) == open.sorted()
+      }
+      :disputed => expect open.any(each => not free.has(each))
+    }
+  }
+}
+
+test "every signature allows just the calls that the helper's body does" (seed: u64) {
+  statements = random_statements(seed)
+  report = infer(model_from(statements))
+  believed = check(statements, ignoring: report.set_aside)
+  var names = List<Text>()
+  for helper in statements {
+    :helper(name) = helper.source else continue
+    if report.set_aside.has(helper.source) { continue }
+    names.push(name)
+    signature = report.signatures[name]
+    expect believed.signature(helper) == PlainSignature {
+      parameters: signature.parameters.map(each => general_exponents(each, helper.parameters)),
+      result: signature.result.map(each => general_exponents(each, helper.parameters)),
+    }
+  }
+
+  expect report.signatures.keys() == names
 }
 
 fn calls(tree: Expression, helper: Str) -> Bool {
@@ -135,6 +181,12 @@ test "the random models cover sound, open and contradictory cases" {
   expect reports.count(report => report.conflicts.size > 1) > 10
   expect reports.count(report => report.conflicts.any(each => not each.helpers.is_empty())) > 10
   expect reports.any(report => report.set_aside.any(source => source is :helper(_)))
+  signatures = reports.flat_map(report => report.signatures.values())
+  parameters = signatures.flat_map(signature => signature.parameters)
+  expect parameters.count(parameter => parameter.parameters.is_empty()) > 10
+  expect parameters.any(parameter => not parameter.fixed.is_pure())
+  expect parameters.any(parameter => not parameter.variables.is_empty())
+  expect signatures.any(signature => signature.result is none)
 }
 
 test "the random models use every function and comparison, and helpers of every size" {

@@ -2,7 +2,7 @@
 // expands every call of a helper, and does its algebra modulo a large prime.
 
 import big { Integer }
-import dimensions { Dimension, Expression, Fraction, Place, Source }
+import dimensions { Dimension, Expression, Fraction, GeneralDimension, Place, Source }
 
 const prime = 2_147_483_647
 
@@ -16,7 +16,8 @@ pub const list_functions: List<Text> = ["min", "max", "sum", "mean", "hypot"]
 
 pub data Statement { source: Source, parameters: List<Text> = [], tree: Expression }
 
-// An exponent for each symbol. A base's symbol starts with "~", so it sorts after every unknown.
+// An exponent for each symbol. A variable's symbol is its name. The others start with "~" for a
+// base, "'" for a parameter, "=" for a helper's result, and "#" for part of an expression.
 pub type Exponents = Map<Text, Int>
 
 fn inverse(n: Int) -> Int {
@@ -72,11 +73,29 @@ pub fn exponents_of(dimension: Dimension) -> Exponents {
   Map.of(dimension.powers, power => ("~{power.name}", residue(power.exponent)))
 }
 
+// `parameters` has the names of the helper's parameters, if the dimension is from a signature.
+pub fn general_exponents(general: GeneralDimension, parameters: [Text] = []) -> Exponents {
+  var product = exponents_of(general.fixed)
+  for power in general.variables {
+    product = times_power(product, symbol(power.name), residue(power.exponent))
+  }
+
+  for power in general.parameters {
+    at = parameters.find(power.name) else panic("{power.name} isn't a parameter")
+    product = times_power(product, symbol("'{at}"), residue(power.exponent))
+  }
+
+  product
+}
+
 pub type Checker {
   statements: List<Statement>,
 
   // If there are any, the statements' other places require nothing.
   only: List<Place>,
+
+  // The model's variables, in order of name.
+  pub variables: List<Text> = [],
 
   // Each solved symbol, with a product that has it to the first power and must be pure.
   solved: List<(Text, Exponents)> = [],
@@ -84,15 +103,53 @@ pub type Checker {
   pub is_solvable: Bool = true,
 }
 
-pub fn check(statements: [Statement], only: [Place] = []) -> Checker {
+pub fn check(statements: [Statement], only: [Place] = [], ignoring: [Source] = []) -> Checker {
   var checker = Checker { statements, only }
   for statement in statements {
+    if ignoring.has(statement.source) { continue }
     var arguments = Map<Text, Exponents>()
     for name in statement.parameters { arguments[name] = checker.unknown() }
     _ = checker.measure(statement.tree, Spot { source: statement.source }, arguments)
   }
 
+  checker.variables.sort()
   checker
+}
+
+// A product is solved for its symbol that ranks highest. So what's left free is, by preference, a
+// variable that no formula `x = ...` works out, and then the first by name or position.
+fn Checker.rank(self, name: Str) -> (Int, Text) {
+  is_output = @statements.any(each => {
+    each.source is :formula(_)
+      and each.tree is :compare(:equal, :variable(left), _)
+      and left == name
+  })
+
+  kind = match name[0] {
+    '~' => 0
+    '\'' => 3
+    '=' => 4
+    '#' => 5
+    else => if is_output { 2 } else { 1 }
+  }
+
+  (kind, name)
+}
+
+// The result is none if it could be anything.
+pub data PlainSignature { parameters: List<Exponents>, result: Exponents? }
+
+// Calls a helper on arguments that could be anything, and sees what they have to be.
+pub fn Checker.signature(self, helper: Statement) -> PlainSignature {
+  var trial = copy self, arguments = Map<Text, Exponents>()
+  for at, name in helper.parameters { arguments[name] = symbol("'{at}") }
+  body = trial.measure(helper.tree, Spot { source: none }, arguments)
+  _ = trial.equate(symbol("="), body)
+  returned = trial.simplify(symbol("="))
+  PlainSignature {
+    parameters: arguments.map((_, argument) => trial.simplify(argument)),
+    result: if returned.has("=") { none } else { returned },
+  }
 }
 
 // Rewrites a product without any solved symbol.
@@ -105,7 +162,8 @@ pub fn Checker.simplify(self, product: Exponents) -> Exponents {
 // Requires two dimensions to be the same, and returns whether that says anything new.
 pub fn Checker.equate(edit self, a: Exponents, b: Exponents) -> Bool {
   rest = @simplify(times_power(a, b, -1))
-  first = rest.keys().min() else return false
+  names = rest.keys()
+  first = names.max_by(name => @rank(name)) else return false
   if first.starts_with("~") {
     @is_solvable = false
   } else {
@@ -144,7 +202,10 @@ fn Checker.measure(
   match tree {
     :number(value) => if value.is_zero() { @unknown() } else { Map() }
     :quantity(_, dimension) => exponents_of(dimension)
-    :variable(name) => arguments.get(name) else symbol(name)
+    :variable(name) => arguments.get(name) else {
+      @variables.push_unique(name)
+      symbol(name)
+    }
     :negate(_) => parts[0]
     :reciprocal(_) => times_power(Map(), parts[0], -1)
     :product(_) => {
