@@ -1,10 +1,10 @@
 // Compares the package with the plain checker, on small random models.
 
-import dimensions { Dimension, Expression, Relation, Source, infer }
+import dimensions { Dimension, Relation, Source, infer }
 import random
 import ./plain {
-  PlainSignature, Statement, check, exponents_of, general_exponents, list_functions, pure_functions,
-  symbol,
+  PlainSignature, Statement, calls, check, exponents_of, general_exponents, list_functions,
+  pure_functions, symbol,
 }
 import ./samples { model_from, random_dimension, random_statements, variables }
 
@@ -79,11 +79,6 @@ test "every signature allows just the calls that the helper's body does" (seed: 
   }
 
   expect report.signatures.keys() == names
-}
-
-fn calls(tree: Expression, helper: Str) -> Bool {
-  if tree is :call(name, _) and name == helper { return true }
-  List.filled_by(tree.child_count(), at => at).any(at => calls(tree.child(at), helper))
 }
 
 // The statements that are left if those in the mask are deleted. Returns none if that would delete

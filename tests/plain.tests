@@ -1,8 +1,8 @@
 // A slow, plain checker, written from the spec's words and sharing none of the package's logic. It
-// expands every call of a helper, and does its algebra modulo a large prime.
+// does its algebra modulo a large prime.
 
 import big { Integer }
-import dimensions { Dimension, Expression, Fraction, GeneralDimension, Place, Source }
+import dimensions { Dimension, Expression, Fraction, GeneralDimension, Place, Rule, Source }
 
 const prime = 2_147_483_647
 
@@ -88,11 +88,22 @@ pub fn general_exponents(general: GeneralDimension, parameters: [Text] = []) -> 
   product
 }
 
+// One place of a model, which requires this product to be pure.
+pub data Requirement { source: Source, path: List<Size>, rule: Rule, product: Exponents }
+
+pub fn Requirement.is_at(self, place: Place) -> Bool {
+  @source == place.source and @path == place.path and @rule == place.rule
+}
+
 pub type Checker {
   statements: List<Statement>,
 
+  // A call of a helper is expanded, unless its arguments and result are to be places of their own.
+  uses_signatures: Bool = false,
+  requirements: List<Requirement> = [],
+
   // If there are any, the statements' other places require nothing.
-  only: List<Place>,
+  only: List<Place> = [],
 
   // The model's variables, in order of name.
   pub variables: List<Text> = [],
@@ -106,14 +117,45 @@ pub type Checker {
 pub fn check(statements: [Statement], only: [Place] = [], ignoring: [Source] = []) -> Checker {
   var checker = Checker { statements, only }
   for statement in statements {
-    if ignoring.has(statement.source) { continue }
-    var arguments = Map<Text, Exponents>()
-    for name in statement.parameters { arguments[name] = checker.unknown() }
-    _ = checker.measure(statement.tree, Spot { source: statement.source }, arguments)
+    if not ignoring.has(statement.source) { checker.add(statement) }
   }
 
   checker.variables.sort()
   checker
+}
+
+// Lists every place of a model. Returns none if a helper that's called contradicts itself, since
+// then it has no one signature for its calls to fit.
+pub fn requirements_of(statements: [Statement]) -> List<Requirement>? {
+  var checker = Checker { statements, uses_signatures: true }
+  for statement in statements {
+    if statement.source is :helper(name) and statements.any(each => calls(each.tree, name)) {
+      var alone = Checker { statements, uses_signatures: true }
+      alone.add(statement)
+      if not alone.is_solvable { return none }
+    }
+
+    checker.add(statement)
+  }
+
+  checker.requirements
+}
+
+pub fn calls(tree: Expression, function: Str) -> Bool {
+  if tree is :call(name, _) and name == function { return true }
+  List.filled_by(tree.child_count(), at => at).any(at => calls(tree.child(at), function))
+}
+
+pub fn can_all_hold(requirements: [Requirement]) -> Bool {
+  var checker = check([])
+  for requirement in requirements { _ = checker.equate(requirement.product, Map()) }
+  checker.is_solvable
+}
+
+fn Checker.add(edit self, statement: Statement) {
+  var arguments = Map<Text, Exponents>()
+  for name in statement.parameters { arguments[name] = @unknown() }
+  _ = @measure(statement.tree, Spot { source: statement.source }, arguments)
 }
 
 // A product is solved for its symbol that ranks highest. So what's left free is, by preference, a
@@ -183,9 +225,14 @@ data Spot { source: Source?, path: List<Size> = [] }
 
 fn Spot.child(self, at: Size) -> Spot { Spot { ..self, path: @path + [at] } }
 
-fn Checker.require_at(edit self, spot: Spot, a: Exponents, b: Exponents) {
-  is_listed = @only.any(place => spot.source == place.source and spot.path == place.path)
-  if is_listed or @only.is_empty() or spot.source is none { _ = @equate(a, b) }
+fn Checker.require_at(edit self, spot: Spot, rule: Rule, a: Exponents, b: Exponents) {
+  if spot.source is some(source) {
+    requirement = Requirement { source, path: spot.path, rule, product: times_power(a, b, -1) }
+    if not @only.is_empty() and not @only.any(place => requirement.is_at(place)) { return }
+    @requirements.push(requirement)
+  }
+
+  _ = @equate(a, b)
 }
 
 fn Checker.measure(
@@ -214,20 +261,57 @@ fn Checker.measure(
       product
     }
     :power(_, exponent) => @raise(parts, exponent, spot)
-    :sum(_) => @common(parts, 0, spot)
-    :compare(_, _, _) => {
-      @require_at(spot, parts[0], parts[1])
+    :sum(_) => @common(parts, 0, spot, :matches_other_terms)
+    :compare(_, _, right) => {
+      rule: Rule = match (spot.source, right) {
+        (some(:declaration(_)), :quantity(_, dimension)) => :declared(dimension)
+        else => :sides_match
+      }
+
+      @require_at(spot, rule, parts[0], parts[1])
       Map()
     }
     :call(name, trees) => {
       helper = @statements.first_where(each => each.source == :helper(name))
         else return @call_builtin(name, trees, parts, spot)
 
+      if @uses_signatures { return @call_by_signature(name, helper, parts, spot) }
       var passed = Map<Text, Exponents>()
       for at, parameter in helper.parameters { passed[parameter] = parts[at] }
       @measure(helper.tree, Spot { source: none }, passed)
     }
   }
+}
+
+fn Checker.call_by_signature(
+  edit self,
+  name: Str,
+  helper: Statement,
+  parts: [Exponents],
+  spot: Spot,
+) -> Exponents {
+  signature = Checker { statements: @statements, uses_signatures: true }.signature(helper)
+  for at, needed in signature.parameters {
+    if needed == symbol("'{at}") { continue }
+    @require_at(spot.child(at), :fits_helper(name), parts[at], with_arguments(needed, parts))
+  }
+
+  returned = @unknown()
+  if signature.result is some(result) {
+    @require_at(spot, :returned_by_helper(name), returned, with_arguments(result, parts))
+  }
+
+  returned
+}
+
+fn with_arguments(general: Exponents, arguments: [Exponents]) -> Exponents {
+  var product = Exponents()
+  for name, exponent in general {
+    factor = if name.strip_prefix("'")?.to_int() is some(at) { arguments[at] } else { symbol(name) }
+    product = times_power(product, factor, exponent)
+  }
+
+  product
 }
 
 fn Checker.call_builtin(
@@ -237,9 +321,11 @@ fn Checker.call_builtin(
   parts: [Exponents],
   spot: Spot,
 ) -> Exponents {
-  if list_functions.has(name) { return @common(parts, 0, spot) }
+  matching = Rule.matches_other_arguments(name)
+  pure = Rule.pure_argument(name)
+  if list_functions.has(name) { return @common(parts, 0, spot, matching) }
   if pure_functions.has(name) {
-    for at, part in parts { @require_at(spot.child(at), part, Map()) }
+    for at, part in parts { @require_at(spot.child(at), pure, part, Map()) }
     return Map()
   }
 
@@ -248,15 +334,15 @@ fn Checker.call_builtin(
     "sqrt" => times_power(Map(), parts[0], inverse(2))
     "cbrt" => times_power(Map(), parts[0], inverse(3))
     "pow" => @raise(parts, trees[1], spot)
-    "mod" => @common(parts, 0, spot)
-    "if" => @common(parts, 1, spot)
+    "mod" => @common(parts, 0, spot, matching)
+    "if" => @common(parts, 1, spot, matching)
     "sign" | "not" | "and" | "or" => Map()
     "atan2" => {
-      _ = @common(parts, 0, spot)
+      _ = @common(parts, 0, spot, matching)
       Map()
     }
     "round" => {
-      if parts.get(1) is some(digits) { @require_at(spot.child(1), digits, Map()) }
+      if parts.get(1) is some(digits) { @require_at(spot.child(1), pure, digits, Map()) }
       parts[0]
     }
 
@@ -267,14 +353,15 @@ fn Checker.call_builtin(
 
 fn Checker.raise(edit self, parts: [Exponents], exponent: Expression, spot: Spot) -> Exponents {
   if constant(exponent) is some(n) { return times_power(Map(), parts[0], n) }
-  for at, part in parts { @require_at(spot.child(at), part, Map()) }
+  @require_at(spot.child(0), :pure_under_variable_exponent, parts[0], Map())
+  @require_at(spot.child(1), :pure_exponent, parts[1], Map())
   Map()
 }
 
 // The one dimension that the parts from `first` on must have.
-fn Checker.common(edit self, parts: [Exponents], first: Size, spot: Spot) -> Exponents {
+fn Checker.common(edit self, parts: [Exponents], first: Size, spot: Spot, rule: Rule) -> Exponents {
   if parts.size == first + 1 { return parts[first] }
   shared = @unknown()
-  for at in first..parts.size { @require_at(spot.child(at), parts[at], shared) }
+  for at in first..parts.size { @require_at(spot.child(at), rule, parts[at], shared) }
   shared
 }
