@@ -4,6 +4,9 @@
 - **What does a variable get when formulas contradict one another?** The spec doesn't say. Any formula of a contradiction could be the wrong one, so none of them is believed, even if it has the majority on its side. One slip in a tightly linked model can therefore leave many variables without a dimension until it's mended.
 - **Can a declaration be the mistake?** It's listed in a conflict that needs it, but it's taken as true, so a declared variable always keeps its dimension.
 - **Can a helper's definition be the mistake?** If a call doesn't fit, the call is blamed, and the helper's other calls are still believed. The conflict names the helper. A helper is set aside, with all its callers, only when a place in its own body is part of a contradiction.
+- **What does it mean to leave out a place in a helper's body?** The helper's calls are still held to the signature of the whole body, so "minimal" and "would mend the model" take signatures as fixed. A user may notice that in two ways:
+  - A helper with a contradiction in it holds its calls to the first reading of its body, so one slip there can get a second conflict at a call.
+  - If a body ties two variables together, as `g + h` does, its calls are stated in terms of the one that would be asked for first. A bad call that involves only the other is traced through the body, and so the helper is set aside.
 - **Does `price = 12` say that price is a pure number?** It's taken to, as `x + 1` does. A number with a dimension is written `12 [money]`.
 - **Are recursive helpers needed?** They're refused with an error, since formulas seldom have them.
 - **Which variables "still need a declaration"?** There's usually a choice. It's taken to mean a smallest set that would settle all the others.

@@ -86,3 +86,17 @@ test "helpers that each call the next twice aren't expanded" {
   for n in 0..100 { lines.push("f{n + 1}(p) := f{n}(p) * f{n}(p)") }
   expect verdict_of("x", lines.map(line => line[..])) == "length^1267650600228229401496703205376"
 }
+
+// The next two pin down an open question in NOTES.md.
+test "a helper that contradicts itself holds its calls to the first reading of its body" {
+  (body, conflict_count) = each(("1 [time] + 1 [length]", 1), ("1 [length] + 1 [time]", 2))
+  report = report_of(["t: time", "f(p) := p + {body}", "x = f(t)", "y = t"])
+  expect report.conflicts.size == conflict_count
+  expect report.set_aside == [:formula("x = f(t)"), :helper("f")]
+}
+
+test "a bad call is traced through a helper's body if the signature names another variable" {
+  (declaration, is_set_aside) = each(("g: length", false), ("h: length", true))
+  report = report_of([declaration, "x: time", "f(p) := p * (g + h)", "x = f(1)"])
+  expect report.conflicts.size == 1 and report.set_aside.has(:helper("f")) == is_set_aside
+}
