@@ -10,16 +10,16 @@
 
 import big { Integer }
 import ./form { Form }
-import ./vector { Entry, Vector, combine, factor_at, total, unit, value_at }
+import ./vector { Entry, Values, Vector, combine, factor_at, is_sparse, total, unit, value_at }
 
 // Whether the values satisfy each equation that has a weight.
-pub spec fn satisfies(values: [Integer], equations: [Vector], weights: [Entry]) -> Bool {
+pub spec fn satisfies(values: Values, equations: [Vector], weights: [Entry]) -> Bool {
   every weight in weights {
     weight.index < equations.size and total(equations[weight.index], values) == 0
   }
 }
 
-pub spec fn is_along(values: [Integer], base: Int, base_count: Int) -> Bool {
+pub spec fn is_along(values: Values, base: Int, base_count: Int) -> Bool {
   value_at(values, base) > 0
     and every other in 0..base_count { other == base or value_at(values, other) == 0 }
 }
@@ -28,7 +28,7 @@ pub spec fn is_along(values: [Integer], base: Int, base_count: Int) -> Bool {
 // equations that have a weight. Returns none if the weights don't show one.
 pub fn unbalanced_base(equations: [Vector], weights: [Entry], base_count: Size) -> Size? {
   claim if result is some(base) {
-    base < base_count and every values: List<Integer> {
+    base < base_count and every values: Values {
       if is_along(values, base, base_count) { not satisfies(values, equations, weights) }
     }
   }
@@ -37,7 +37,7 @@ pub fn unbalanced_base(equations: [Vector], weights: [Entry], base_count: Size) 
   first = try sum.first()
   if first.factor.is_zero() or not has_only_bases(sum, base_count) { return none }
   if sum[1..].any(entry => entry.index == first.index) { return none }
-  prove every values: List<Integer> {
+  prove every values: Values {
     if is_along(values, first.index, base_count) { total(sum, values) != 0 }
   }
 
@@ -55,8 +55,9 @@ pub fn forced_solution(
   unknown: Size,
   base_count: Size,
 ) -> Solution? {
+  proved require every equation in equations { is_sparse(equation) }
   claim if result is some(solution) {
-    solution.form.denominator.value() != 0 and every values: List<Integer> {
+    every values: Values {
       if satisfies(values, equations, weights) {
         solution.form.denominator.value() * value_at(values, unknown)
           == total(solution.form.terms, values)
@@ -66,8 +67,8 @@ pub fn forced_solution(
 
   // An unknown that could have several dimensions is never called settled.
   claim if result is some(solution) and solution.is_settled {
-    every one: List<Integer> {
-      every another: List<Integer> {
+    every one: Values {
+      every another: Values {
         if satisfies(one, equations, weights)
             and satisfies(another, equations, weights)
             and agree_on_bases(one, another, base_count) {
@@ -82,8 +83,8 @@ pub fn forced_solution(
   if denominator.is_zero() { return none }
   terms = combine(denominator, unit(unknown), Integer.from_int(-1), sum)
   is_settled = has_only_bases(terms, base_count)
-  prove every one: List<Integer> {
-    every another: List<Integer> {
+  prove every one: Values {
+    every another: Values {
       if is_settled and agree_on_bases(one, another, base_count) {
         total(terms, one) == total(terms, another)
       }
@@ -92,10 +93,10 @@ pub fn forced_solution(
     same_total(terms, one, another)
   }
 
-  Solution { form: Form { terms, denominator }, is_settled }
+  Solution { form: Form(terms, denominator), is_settled }
 }
 
-pub spec fn agree_on_bases(one: [Integer], another: [Integer], base_count: Int) -> Bool {
+pub spec fn agree_on_bases(one: Values, another: Values, base_count: Int) -> Bool {
   every base in 0..base_count { value_at(one, base) == value_at(another, base) }
 }
 
@@ -106,7 +107,8 @@ fn has_only_bases(vector: [Entry], base_count: Size) -> Bool {
 // Adding by halves keeps a long sum from being copied once for each equation.
 fn weighted_sum(equations: [Vector], weights: [Entry]) -> Vector {
   claim terminates
-  claim every values: List<Integer> {
+  claim if every equation in equations { is_sparse(equation) } { is_sparse(result) }
+  claim every values: Values {
     if satisfies(values, equations, weights) { total(result, values) == 0 }
   }
 
@@ -128,7 +130,7 @@ fn weighted_sum(equations: [Vector], weights: [Entry]) -> Vector {
   }
 }
 
-proof fn same_total(vector: [Entry], one: [Integer], another: [Integer]) {
+proof fn same_total(vector: [Entry], one: Values, another: Values) {
   claim if every entry in vector { value_at(one, entry.index) == value_at(another, entry.index) } {
     total(vector, one) == total(vector, another)
   }

@@ -9,7 +9,7 @@ import ./form { Form }
 import ./fraction { Fraction }
 import ./helpers { Scheme, callees_first }
 import ./model { Helper, Model, ModelError, Problem, Source }
-import ./vector { Vector }
+import ./vector { Vector, is_sparse }
 
 // What's required of the expression at a place.
 pub type Rule =
@@ -46,6 +46,7 @@ pub type System {
   variable_indexes: Map<Text, Size>,
   next_index: Size,
 }
+  claim @origins.size == @equations.size and every equation in @equations { is_sparse(equation) }
 
 pub fn System.of_model(model: Model) -> System fails ModelError {
   variables = variables_to_leave_free_first(model)

@@ -6,7 +6,7 @@ import ./certificate { forced_solution }
 import ./elimination { eliminate }
 import ./form { Form }
 import ./model { Model, ModelError }
-import ./vector { Vector }
+import ./vector { Vector, is_sparse }
 
 // What a body requires of the parameters and gives as the result, in terms of earlier parameters,
 // the model's variables and base dimensions. None means that any dimension will do.
@@ -19,6 +19,8 @@ pub fn Scheme.of_body(
   count: Size,
   base_count: Size,
 ) -> Scheme {
+  proved require every equation in equations { is_sparse(equation) }
+
   var echelon = eliminate(equations, List.filled_by(equations.size, at => at), base_count)
   echelon.solve_below(first_parameter + count + 1)
   var forms = List<Form?>()

@@ -5,18 +5,32 @@ import ./fraction { divide_exactly }
 
 pub data Entry { index: Size, factor: Integer }
 
-// The entries are in order of their indexes, and no factor is 0.
 pub type Vector = List<Entry>
 
-// What a vector adds up to when each index stands for its item of `values`, or else for 0.
-pub spec fn total(vector: [Entry], values: [Integer]) -> Int {
+// Every vector is kept in this shape: its entries are in order of their indexes, and no factor
+// is 0.
+pub spec fn is_sparse(vector: [Entry]) -> Bool {
+  every at, entry in vector {
+    entry.factor.value() != 0 and every earlier in 0..at { vector[earlier].index < entry.index }
+  }
+}
+
+pub spec fn mentions(vector: [Entry], index: Int) -> Bool {
+  any entry in vector { entry.index == index }
+}
+
+// A whole number, of any size, for each index. Those past the end are 0.
+pub spec data Values { numbers: List<Int> }
+
+// What a vector adds up to when each index stands for its value.
+pub spec fn total(vector: [Entry], values: Values) -> Int {
   opaque
 
   vector.sum(entry => entry.factor.value() * value_at(values, entry.index))
 }
 
-pub spec fn value_at(values: [Integer], index: Int) -> Int {
-  if 0 <= index < values.size { values[index].value() } else { 0 }
+pub spec fn value_at(values: Values, index: Int) -> Int {
+  if 0 <= index < values.numbers.size { values.numbers[index] } else { 0 }
 }
 
 pub fn unit(index: Size) -> Vector { [Entry { index, factor: Integer.from_int(1) }] }
@@ -28,16 +42,26 @@ pub fn factor_at(vector: [Entry], index: Size) -> read Integer? {
 
 // Returns p * a + q * b.
 pub fn combine(p: Integer, a: [Entry], q: Integer, b: [Entry]) -> Vector {
-  claim every values: List<Integer> {
+  claim every values: Values {
     total(result, values) == p.value() * total(a, values) + q.value() * total(b, values)
   }
+
+  claim if is_sparse(a) and is_sparse(b) { is_sparse(result) }
+  claim every entry in result { mentions(a, entry.index) or mentions(b, entry.index) }
 
   var combined = Vector(), i = 0, j = 0
   while i < a.size or j < b.size {
     invariant 0 <= i <= a.size and 0 <= j <= b.size
-    invariant every values: List<Integer> {
+    invariant every values: Values {
       total(combined, values)
         == p.value() * total(a[..i], values) + q.value() * total(b[..j], values)
+    }
+
+    invariant every entry in combined { mentions(a, entry.index) or mentions(b, entry.index) }
+    invariant if is_sparse(a) and is_sparse(b) {
+      is_sparse(combined) and every entry in combined {
+        (i == a.size or entry.index < a[i].index) and (j == b.size or entry.index < b[j].index)
+      }
     }
 
     proof scaled_total_grows(p, a, i)
@@ -59,7 +83,7 @@ pub fn combine(p: Integer, a: [Entry], q: Integer, b: [Entry]) -> Vector {
 }
 
 proof fn scaled_total_grows(scale: Integer, vector: [Entry], at: Int) {
-  claim every values: List<Integer> {
+  claim every values: Values {
     if 0 <= at < vector.size {
       scale.value() * total(vector[..at + 1], values)
         == scale.value() * total(vector[..at], values)
@@ -69,10 +93,17 @@ proof fn scaled_total_grows(scale: Integer, vector: [Entry], at: Int) {
 }
 
 fn push(edit vector: Vector, index: Size, take factor: Integer) {
-  claim every values: List<Integer> {
+  claim every values: Values {
     total(vector, values)
       == total(old vector, values) + (old factor).value() * value_at(values, index)
   }
+
+  claim vector
+    == if (old factor).value() == 0 {
+      old vector
+    } else {
+      old vector + [Entry { index, factor: old factor }]
+    }
 
   if not factor.is_zero() { vector.push(Entry { index, factor }) }
 }
@@ -89,6 +120,27 @@ pub fn common_divisor(vector: [Entry], take start: Nat) -> Nat {
 }
 
 pub fn divide(edit vector: Vector, divisor: Integer) {
+  claim is_quotient(vector, old vector, divisor.value())
+  claim every values: Values {
+    divisor.value() * total(vector, values) == total(old vector, values)
+  } by {
+    quotient_total(vector, old vector, divisor.value(), values)
+  }
+
+  claim if is_sparse(old vector) { is_sparse(vector) }
+
   if divisor.to_int() == 1 { return }
   for edit entry in vector { entry.factor = divide_exactly(entry.factor, divisor) }
+}
+
+pub spec fn is_quotient(quotient: [Entry], vector: [Entry], divisor: Int) -> Bool {
+  quotient.size == vector.size and every at, entry in quotient {
+    entry.index == vector[at].index and entry.factor.value() * divisor == vector[at].factor.value()
+  }
+}
+
+proof fn quotient_total(quotient: [Entry], vector: [Entry], divisor: Int, values: Values) {
+  claim if is_quotient(quotient, vector, divisor) {
+    divisor * total(quotient, values) == total(vector, values)
+  }
 }
