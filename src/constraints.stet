@@ -48,6 +48,13 @@ pub type System {
 }
   claim @origins.size == @equations.size and every equation in @equations { is_sparse(equation) }
 
+  // The bases are in order of name, and no two variables share one.
+  claim @base_count <= @names.size
+    and (every base in 0..@base_count {
+      every earlier in 0..base { @names[earlier] < @names[base] }
+    })
+    and @names[@base_count..].all_distinct(name => name)
+
 pub fn System.of_model(model: Model) -> System fails ModelError {
   variables = variables_to_leave_free_first(model)
   var system = System {
@@ -76,6 +83,8 @@ pub fn System.of_model(model: Model) -> System fails ModelError {
 
 // A user would rather declare an input than a variable that a formula `x = ...` works out.
 fn variables_to_leave_free_first(model: Model) -> List<Text> {
+  claim result.all_distinct(name => name)
+
   var variables = Set.of(model.declarations.keys()), outputs = Set<Text>()
   for _, formula in model.formulas {
     if formula is :compare(:equal, :variable(name), _) { outputs.add(name) }

@@ -53,11 +53,14 @@ pub ModelError is Shown {
 // Every statement has a name of its own, and inference takes them in order of those names. That's
 // why the order in which they were added makes no difference.
 pub type Model {
-  internal bases: List<Text>,
+  internal readonly bases: List<Text>,
   internal declarations: Map<Text, Dimension> = Map(),
   internal formulas: Map<Text, Expression> = Map(),
   internal helpers: Map<Text, Helper> = Map(),
 }
+  claim every at, base in @bases {
+    every earlier in 0..at { @bases[earlier] < base }
+  }
 
 internal data Helper { parameters: List<Text>, body: Expression }
 
