@@ -5,13 +5,17 @@
 // how it numbers them.
 
 import big { Integer, Nat }
-import ./vector { Vector, combine, common_divisor, divide, factor_at, unit }
+import ./vector { Vector, combine, common_divisor, divide, factor_at, mentions, unit }
 
 // The terms are the sum of the equations that `weights` names, each times its weight.
 pub data Row { terms: Vector, weights: Vector }
 
 // Adds the multiple of `other` that cancels a part which is `own` here and `others` there.
 pub fn Row.cancel(self, own: Integer, other: Row, others: Integer) -> Row {
+  claim every weight in result.weights {
+    mentions(@weights, weight.index) or mentions(other.weights, weight.index)
+  }
+
   scale = own.neg()
   var terms = combine(others, @terms, scale, other.terms)
   var weights = combine(others, @weights, scale, other.weights)
@@ -33,10 +37,23 @@ pub type Echelon {
   pub readonly dependencies: List<Row>,
 }
 
+// Whether the equation at this position went into some pivot.
+pub spec fn Echelon.draws_on(self, position: Int) -> Bool {
+  any _, row in @pivots { mentions(row.weights, position) }
+}
+
 // Eliminates the equations whose positions are `chosen`, in that order.
 pub fn eliminate(equations: [Vector], chosen: [Size], base_count: Size) -> Echelon {
+  claim every position: Size {
+    if result.draws_on(position) { chosen.has(position) }
+  }
+
   var echelon = Echelon { pivots: Map(), dependencies: [] }
   for position in chosen {
+    invariant every used: Size {
+      if echelon.draws_on(used) { chosen.has(used) }
+    }
+
     echelon.add(Row { terms: equations[position], weights: unit(position) }, base_count)
   }
 
@@ -44,8 +61,18 @@ pub fn eliminate(equations: [Vector], chosen: [Size], base_count: Size) -> Echel
 }
 
 fn Echelon.add(edit self, take added: Row, base_count: Size) {
+  claim every position: Size {
+    if @draws_on(position) {
+      (old self).draws_on(position) or mentions((old added).weights, position)
+    }
+  }
+
   var row = added
   while row.terms.last() is some(last) and last.index >= base_count {
+    invariant every weight in row.weights {
+      @draws_on(weight.index) or mentions((old added).weights, weight.index)
+    }
+
     unknown = last.index
     pivot = @pivots.get(unknown) else {
       @pivots[unknown] = row
@@ -65,9 +92,19 @@ pub fn Echelon.is_free(self, unknown: Size) -> Bool { not @pivots.has(unknown) }
 // Substitutes, so that each unknown below `end` is given by free unknowns and base dimensions
 // alone.
 pub fn Echelon.solve_below(edit self, end: Size) {
+  claim every position: Size {
+    if @draws_on(position) { (old self).draws_on(position) }
+  }
+
   for unknown in @pivots.keys().filter(unknown => unknown < end).sorted() {
+    invariant every position: Size {
+      if @draws_on(position) { (old self).draws_on(position) }
+    }
+
     var row = @pivots.swap_remove(unknown) else panic("the unknown is one of the keys")
     for earlier in row.terms[..row.terms.size - 1].map(entry => entry.index) {
+      invariant every weight in row.weights { (old self).draws_on(weight.index) }
+
       pivot = @pivots.get(earlier) else continue
       own = factor_at(row.terms, earlier) else panic("a solved row has no other solved unknown")
       row = row.cancel(own, pivot, pivot.last_factor())
