@@ -15,6 +15,7 @@ import ./src/constraints
 import ./src/dimension
 import ./src/expression
 import ./src/fraction
+import ./src/guarantees
 import ./src/inference
 import ./src/model
 import ./src/parser
@@ -46,7 +47,13 @@ pub type NumberError = constant.NumberError
 // Works out all that the model says about dimensions. A contradiction isn't a failure, and is
 // listed in the report. This fails only for a statement that has no meaning, such as a call of a
 // function that doesn't exist.
-pub fn infer(statements: Model) -> Report fails ModelError { inference.infer(statements) }
+pub fn infer(statements: Model) -> Report fails ModelError {
+  claim if constraints.System.of_model(statements) returns system {
+    succeeds and guarantees.are_sound(system, result.set_aside, result.variables)
+  }
+
+  inference.infer(statements)
+}
 
 // Reads a formula, such as `energy = mass * speed^2 / 2`, as a tree.
 pub fn parse_expression(text: Str) -> Expression fails ParseError { parser.parse_expression(text) }

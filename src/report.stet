@@ -26,6 +26,11 @@ pub data Report {
 
 // Returns none unless the variable has just one possible dimension.
 pub fn Report.dimension_of(self, variable: Str) -> Dimension? {
+  claim match @variables.get(variable) {
+    some(:known(dimension)) => result == dimension
+    else => result is none
+  }
+
   if @variables.get(variable) is some(:known(dimension)) { dimension } else { none }
 }
 

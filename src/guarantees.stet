@@ -1,0 +1,97 @@
+// What a report means, in terms of the model's equations. `infer` claims these, and nothing here
+// runs. certificate.stet says how `values` stands for a way to give dimensions to the unknowns.
+
+import ./certificate { is_along }
+import ./constraints { System }
+import ./dimension { Dimension, Power }
+import ./form { Form }
+import ./model { Source }
+import ./report { GeneralDimension, Verdict }
+import ./vector { Entry, Values, total, value_at }
+
+// Whether the values satisfy every statement that isn't set aside.
+pub spec fn allows(system: System, set_aside: [Source], values: Values) -> Bool {
+  every at, origin in system.origins {
+    set_aside.has(origin.source) or total(system.equations[at], values) == 0
+  }
+}
+
+// Whether there's a verdict for just the model's variables, and each follows from the statements
+// that aren't set aside.
+pub spec fn are_sound(system: System, set_aside: [Source], verdicts: Map<Text, Verdict>) -> Bool {
+  (every name, _ in verdicts { system.names[system.base_count..].has(name) })
+    and every variable in system.base_count..system.names.size {
+      verdicts.get(system.names[variable]) is some(verdict)
+        and is_sound(system, set_aside, variable, verdict)
+    }
+}
+
+pub spec fn is_sound(system: System, set_aside: [Source], variable: Int, verdict: Verdict) -> Bool {
+  opaque
+
+  match verdict {
+    :known(dimension) => is_only_dimension(system, set_aside, variable, dimension)
+    :undetermined(general) => any form: Form {
+      forces(system, set_aside, variable, form) and spells(system, general, form)
+    }
+    :disputed => true
+  }
+}
+
+// Whether the dimension has only the model's bases, each to the power that the variable has in
+// every solution.
+pub spec fn is_only_dimension(
+  system: System,
+  set_aside: [Source],
+  variable: Int,
+  dimension: Dimension,
+) -> Bool {
+  (every power in dimension.powers { system.names[..system.base_count].has(power.name) })
+    and every base in 0..system.base_count {
+      every values: Values {
+        if is_along(values, base, system.base_count) and allows(system, set_aside, values) {
+          dimension.has_exponent(
+            system.names[base],
+            value_at(values, variable),
+            value_at(values, base),
+          )
+        }
+      }
+    }
+}
+
+// Whether the variable equals the form in every solution.
+pub spec fn forces(system: System, set_aside: [Source], variable: Int, form: Form) -> Bool {
+  every values: Values {
+    if allows(system, set_aside, values) { form.comes_to(values, value_at(values, variable), 1) }
+  }
+}
+
+// Whether the form has only bases and variables, and `general` is that form with their names.
+pub spec fn spells(system: System, general: GeneralDimension, form: Form) -> Bool {
+  general.parameters.is_empty()
+    and form.terms.all(term => term.index < system.names.size)
+    and lists(system, general.fixed.powers, form, 0, system.base_count)
+    and lists(system, general.variables, form, system.base_count, system.names.size)
+}
+
+// Whether the powers are the form's terms whose indexes are in `first..end`, each just once.
+pub spec fn lists(system: System, powers: [Power], form: Form, first: Int, end: Int) -> Bool {
+  powers.all_distinct(power => power.name)
+    and (every term in form.terms {
+      if first <= term.index < end {
+        any power in powers { is_term(system, power, form, term) }
+      }
+    })
+    and every power in powers {
+      any term in form.terms {
+        first <= term.index < end and is_term(system, power, form, term)
+      }
+    }
+}
+
+pub spec fn is_term(system: System, power: Power, form: Form, term: Entry) -> Bool {
+  term.index < system.names.size
+    and power.name == system.names[term.index]
+    and power.exponent.is_ratio(term.factor.value(), form.denominator.value())
+}

@@ -1,0 +1,104 @@
+// What each stage of inference hands to the next, and the lemmas behind their claims.
+
+part of inference
+
+// Whether no pivot draws on a statement that's set aside.
+spec fn avoids(system: System, echelon: Echelon, set_aside: [Source]) -> Bool {
+  every _, row in echelon.pivots {
+    every weight in row.weights {
+      weight.index < system.origins.size and not set_aside.has(system.origins[weight.index].source)
+    }
+  }
+}
+
+spec fn solves(system: System, set_aside: [Source], variable: Int, solution: Solution) -> Bool {
+  opaque
+
+  forces(system, set_aside, variable, solution.form)
+    and solution.is_settled == solution.form.terms.all(term => term.index < system.base_count)
+}
+
+spec fn solve_all(system: System, set_aside: [Source], solutions: Map<Size, Solution>) -> Bool {
+  every variable in system.base_count..system.names.size {
+    solutions.get(variable) is some(solution) and solves(system, set_aside, variable, solution)
+  }
+}
+
+// A form with only bases in it is the same in every solution.
+proof fn settled_dimension(
+  system: System,
+  set_aside: [Source],
+  variable: Int,
+  form: Form,
+  dimension: Dimension,
+) {
+  require forces(system, set_aside, variable, form)
+  require every term in form.terms { term.index < system.base_count }
+  require lists(system, dimension.powers, form, 0, system.base_count)
+  claim is_only_dimension(system, set_aside, variable, dimension)
+
+  prove every base in 0..system.base_count {
+    every values: Values {
+      if is_along(values, base, system.base_count)
+          and form.comes_to(values, value_at(values, variable), 1) {
+        dimension.has_exponent(
+          system.names[base],
+          value_at(values, variable),
+          value_at(values, base),
+        )
+      }
+    }
+  } by {
+    exponent_along(system, form, dimension, base, values, value_at(values, variable))
+  }
+}
+
+// Seen along one base, such a form comes to its own exponent of that base.
+proof fn exponent_along(
+  system: System,
+  form: Form,
+  dimension: Dimension,
+  base: Int,
+  values: Values,
+  top: Int,
+) {
+  require 0 <= base < system.base_count and is_along(values, base, system.base_count)
+  require every term in form.terms { term.index < system.base_count }
+  require lists(system, dimension.powers, form, 0, system.base_count)
+  require form.comes_to(values, top, 1)
+  claim dimension.has_exponent(system.names[base], top, value_at(values, base))
+
+  lone_term(form.terms, values, base)
+  if form.terms.first_where(term => term.index == base) is some(term) {
+    prove every power in dimension.powers {
+      if power.name == system.names[base] { power.exponent.is_ratio(top, value_at(values, base)) }
+    } by {
+      prove is_term(system, power, form, term)
+      same_ratio(
+        power.exponent,
+        term.factor.value(),
+        form.denominator.value(),
+        top,
+        value_at(values, base),
+      )
+    }
+  } else {
+    prove top == 0
+  }
+}
+
+proof fn same_ratio(fraction: Fraction, a: Int, b: Int, c: Int, d: Int) {
+  require b != 0 and fraction.is_ratio(a, b) and a * d == c * b
+  claim fraction.is_ratio(c, d)
+}
+
+proof fn lone_term(vector: [Entry], values: Values, index: Int) {
+  require is_sparse(vector)
+  require every entry in vector { entry.index == index or value_at(values, entry.index) == 0 }
+  claim mentions(vector, index) or total(vector, values) == 0
+  claim every entry in vector {
+    if entry.index == index {
+      total(vector, values) == entry.factor.value() * value_at(values, index)
+    }
+  }
+}
