@@ -49,7 +49,11 @@ pub type NumberError = constant.NumberError
 // function that doesn't exist.
 pub fn infer(statements: Model) -> Report fails ModelError {
   claim if constraints.System.of_model(statements) returns system {
-    succeeds and guarantees.are_sound(system, result.set_aside, result.variables)
+    succeeds
+      and guarantees.are_sound(system, result.set_aside, result.variables)
+      and every conflict in result.conflicts {
+        guarantees.are_contradictory(system, conflict.places)
+      }
   }
 
   inference.infer(statements)

@@ -2,11 +2,11 @@
 // runs. certificate.stet says how `values` stands for a way to give dimensions to the unknowns.
 
 import ./certificate { is_along }
-import ./constraints { System }
+import ./constraints { Origin, System }
 import ./dimension { Dimension, Power }
 import ./form { Form }
 import ./model { Source }
-import ./report { GeneralDimension, Verdict }
+import ./report { GeneralDimension, Place, Verdict }
 import ./vector { Entry, Values, total, value_at }
 
 // Whether the values satisfy every statement that isn't set aside.
@@ -94,4 +94,29 @@ pub spec fn is_term(system: System, power: Power, form: Form, term: Entry) -> Bo
   term.index < system.names.size
     and power.name == system.names[term.index]
     and power.exponent.is_ratio(term.factor.value(), form.denominator.value())
+}
+
+// Whether the places are all in the model, and there's a base whose exponents no choice of the
+// unknowns can balance in just those places.
+pub spec fn are_contradictory(system: System, places: [Place]) -> Bool {
+  opaque
+
+  (every place in places {
+    any origin in system.origins { is_at(place, origin) }
+  })
+    and any base in 0..system.base_count {
+      every values: Values {
+        if is_along(values, base, system.base_count) { not hold_at(system, places, values) }
+      }
+    }
+}
+
+pub spec fn hold_at(system: System, places: [Place], values: Values) -> Bool {
+  every at, origin in system.origins {
+    if any place in places { is_at(place, origin) } { total(system.equations[at], values) == 0 }
+  }
+}
+
+pub spec fn is_at(place: Place, origin: Origin) -> Bool {
+  place.source == origin.source and place.path == origin.path and place.rule == origin.rule
 }

@@ -6,7 +6,7 @@
 
 part proofs/inference
 
-import ./certificate { Solution, forced_solution, is_along, unbalanced_base }
+import ./certificate { Solution, forced_solution, is_along, satisfies, unbalanced_base }
 import ./constraints { Origin, System }
 import ./contradictions { Contradiction, disputed_equations, isolate }
 import ./dimension { Dimension, Power, are_in_order }
@@ -14,7 +14,10 @@ import ./elimination { Echelon, eliminate }
 import ./expression { Expression }
 import ./form { Form }
 import ./fraction { Fraction }
-import ./guarantees { are_sound, forces, is_only_dimension, is_sound, is_term, lists, spells }
+import ./guarantees {
+  are_contradictory, are_sound, forces, hold_at, is_at, is_only_dimension, is_sound, is_term, lists,
+  spells,
+}
 import ./helpers { Scheme }
 import ./model { Model, ModelError, Source }
 import ./report { Conflict, GeneralDimension, Place, Report, Signature, Verdict }
@@ -22,7 +25,9 @@ import ./vector { Entry, Values, is_sparse, mentions, total, value_at }
 
 pub fn infer(model: Model) -> Report fails ModelError {
   claim if System.of_model(model) returns walked {
-    succeeds and are_sound(walked, result.set_aside, result.variables)
+    succeeds
+      and are_sound(walked, result.set_aside, result.variables)
+      and every each in result.conflicts { are_contradictory(walked, each.places) }
   }
 
   system = System.of_model(model)
@@ -231,6 +236,8 @@ fn general_dimension(
 }
 
 fn conflict(model: Model, system: System, contradiction: Contradiction) -> Conflict {
+  claim are_contradictory(system, result.places)
+
   if unbalanced_base(system.equations, contradiction.weights, system.base_count) is none {
     panic("a contradiction's weights cancel every unknown, and leave a base dimension")
   }
@@ -238,6 +245,16 @@ fn conflict(model: Model, system: System, contradiction: Contradiction) -> Confl
   places = contradiction.weights.map(weight => {
     place(model, system.origins[weight.index], contradiction.suspects.has(weight.index))
   })
+
+  prove every at, weight in contradiction.weights {
+    weight.index < system.origins.size and is_at(places[at], system.origins[weight.index])
+  }
+
+  prove every values: Values {
+    if hold_at(system, places, values) {
+      satisfies(values, system.equations, contradiction.weights)
+    }
+  }
 
   Conflict { helpers: helpers_behind(system, places), places }
 }
@@ -256,6 +273,8 @@ fn helpers_behind(system: System, places: [Place]) -> List<Text> {
 }
 
 fn place(model: Model, origin: Origin, is_suspect: Bool) -> Place {
+  claim is_at(result, origin)
+
   expression: Expression = match origin.source {
     :declaration(variable) => :variable(variable)
     :formula(label) => model.formulas[label].part_at(origin.path)
