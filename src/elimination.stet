@@ -4,14 +4,28 @@
 // unknown is always solved in terms of earlier ones, so the caller chooses which are left free by
 // how it numbers them.
 
+part proofs/elimination
+
 import big { Integer, Nat }
-import ./vector { Vector, combine, common_divisor, divide, factor_at, mentions, unit }
+import ./vector {
+  Entry, Values, Vector, combine, common_divisor, divide, factor_at, is_sparse, mentions, total,
+  unit, value_at,
+}
 
 // The terms are the sum of the equations that `weights` names, each times its weight.
 pub data Row { terms: Vector, weights: Vector }
 
 // Adds the multiple of `other` that cancels a part which is `own` here and `others` there.
 pub fn Row.cancel(self, own: Integer, other: Row, others: Integer) -> Row {
+  claim if is_sparse(@terms) and is_sparse(other.terms) { is_sparse(result.terms) }
+  claim every values: Values {
+    if others.value() != 0
+        and total(result.terms, values) == 0
+        and total(other.terms, values) == 0 {
+      total(@terms, values) == 0
+    }
+  }
+
   claim every weight in result.weights {
     mentions(@weights, weight.index) or mentions(other.weights, weight.index)
   }
@@ -42,14 +56,50 @@ pub spec fn Echelon.draws_on(self, position: Int) -> Bool {
   any _, row in @pivots { mentions(row.weights, position) }
 }
 
+// Fractions, as whole values over a common denominator.
+pub spec data Scaled { values: Values, scale: Int }
+
+// Whether the chosen equations have a solution for any values of the bases and the free unknowns.
+pub spec fn Echelon.shows_solvable(self, equations: [Vector], chosen: [Size]) -> Bool {
+  opaque
+
+  every given: Values {
+    any found: Scaled {
+      @extends(given, found) and every position in chosen {
+        position < equations.size and total(equations[position], found.values) == 0
+      }
+    }
+  }
+}
+
+// Whether `found` has the given value for every index that isn't a pivot's.
+pub spec fn Echelon.extends(self, given: Values, found: Scaled) -> Bool {
+  found.scale > 0 and every index: Size {
+    @pivots.has(index) or value_at(found.values, index) == found.scale * value_at(given, index)
+  }
+}
+
 // Eliminates the equations whose positions are `chosen`, in that order.
 pub fn eliminate(equations: [Vector], chosen: [Size], base_count: Size) -> Echelon {
   claim every position: Size {
     if result.draws_on(position) { chosen.has(position) }
   }
 
+  claim every unknown, _ in result.pivots { unknown >= base_count }
+  claim if equations.all(equation => is_sparse(equation))
+      and result.dependencies.all(row => row.terms.is_empty()) {
+    result.shows_solvable(equations, chosen)
+  } by {
+    solvable(result, equations, chosen)
+  }
+
   var echelon = Echelon { pivots: Map(), dependencies: [] }
-  for position in chosen {
+  for at, position in chosen {
+    invariant every unknown, _ in echelon.pivots { unknown >= base_count }
+    invariant if equations.all(equation => is_sparse(equation)) {
+      echelon.is_triangular() and echelon.implies(equations, chosen[..at])
+    }
+
     invariant every used: Size {
       if echelon.draws_on(used) { chosen.has(used) }
     }
@@ -61,6 +111,15 @@ pub fn eliminate(equations: [Vector], chosen: [Size], base_count: Size) -> Echel
 }
 
 fn Echelon.add(edit self, take added: Row, base_count: Size) {
+  claim every unknown, _ in @pivots { unknown >= base_count or (old @pivots).has(unknown) }
+  claim if (old self).is_triangular() and is_sparse((old added).terms) {
+    @is_triangular() and every values: Values {
+      if @holds(values) {
+        (old self).holds(values) and total((old added).terms, values) == 0
+      }
+    }
+  }
+
   claim every position: Size {
     if @draws_on(position) {
       (old self).draws_on(position) or mentions((old added).weights, position)
@@ -69,6 +128,14 @@ fn Echelon.add(edit self, take added: Row, base_count: Size) {
 
   var row = added
   while row.terms.last() is some(last) and last.index >= base_count {
+    invariant if @is_triangular() and is_sparse((old added).terms) {
+      is_sparse(row.terms) and every values: Values {
+        if @holds(values) and total(row.terms, values) == 0 {
+          total((old added).terms, values) == 0
+        }
+      }
+    }
+
     invariant every weight in row.weights {
       @draws_on(weight.index) or mentions((old added).weights, weight.index)
     }
