@@ -4,24 +4,18 @@
 // If there are contradictions, it's solved again without the statements that they involve, and only
 // that solution gives dimensions.
 
-part proofs/inference
-
-import ./certificate { Solution, forced_solution, is_along, satisfies, unbalanced_base }
+import ./certificate { Solution, satisfies, unbalanced_base }
 import ./constraints { Origin, System }
 import ./contradictions { Contradiction, disputed_equations, isolate }
-import ./dimension { Dimension, Power, are_in_order }
 import ./elimination { Echelon, eliminate }
 import ./expression { Expression }
 import ./form { Form }
-import ./fraction { Fraction }
-import ./guarantees {
-  are_contradictory, are_sound, forces, hold_at, is_at, is_only_dimension, is_sound, is_term, lists,
-  spells,
-}
+import ./guarantees { are_contradictory, are_sound, hold_at, is_at }
 import ./helpers { Scheme }
 import ./model { Model, ModelError, Source }
-import ./report { Conflict, GeneralDimension, Place, Report, Signature, Verdict }
-import ./vector { Entry, Values, is_sparse, mentions, total, value_at }
+import ./report { Conflict, Place, Report, Signature }
+import ./vector { Values }
+import ./verdicts { avoids, general_dimension, solve_variables, variable_indexes, verdicts }
 
 pub fn infer(model: Model) -> Report fails ModelError {
   claim if System.of_model(model) returns walked {
@@ -62,12 +56,6 @@ pub fn infer(model: Model) -> Report fails ModelError {
   }
 }
 
-fn variable_indexes(system: System) -> List<Size> {
-  claim result == range_list(system.base_count, system.names.size)
-
-  List.filled_by(system.names.size - system.base_count, at => system.base_count + at)
-}
-
 fn disputed_sources(system: System, echelon: Echelon) -> Set<Source> {
   disputed = disputed_equations(echelon.dependencies, system.declaration_count)
   var sources = Set.of(disputed.map(position => system.origins[position].source))
@@ -76,99 +64,6 @@ fn disputed_sources(system: System, echelon: Echelon) -> Set<Source> {
   }
 
   sources
-}
-
-fn solve_variables(system: System, echelon: Echelon) -> Map<Size, Solution> {
-  claim every set_aside: List<Source> {
-    if avoids(system, echelon, set_aside) { solve_all(system, set_aside, result) }
-  }
-
-  var solutions = Map<Size, Solution>()
-  for variable in system.base_count..system.names.size {
-    invariant every set_aside: List<Source> {
-      if avoids(system, echelon, set_aside) {
-        every done in system.base_count..variable {
-          solutions.get(done) is some(found) and solves(system, set_aside, done, found)
-        }
-      }
-    }
-
-    solutions[variable] = solution(system, echelon, variable)
-  }
-
-  solutions
-}
-
-fn solution(system: System, echelon: Echelon, index: Size) -> Solution {
-  claim every set_aside: List<Source> {
-    if index >= system.base_count and avoids(system, echelon, set_aside) {
-      solves(system, set_aside, index, result)
-    }
-  }
-
-  row = echelon.pivots.get(index)
-    else return Solution { form: Form.of_index(index), is_settled: false }
-  forced_solution(system.equations, row.weights, index, system.base_count)
-    else panic("a pivot's weights give an equation for its unknown")
-}
-
-fn verdicts(system: System, solutions: Map<Size, Solution>, free: Set<Size>) -> Map<Text, Verdict> {
-  claim every set_aside: List<Source> {
-    if solve_all(system, set_aside, solutions) { are_sound(system, set_aside, result) }
-  }
-
-  by_name = variable_indexes(system).sorted_by(index => system.names[index][..])
-  prove every variable in system.base_count..system.names.size { by_name.has(variable) } by {
-    prove variable_indexes(system)[variable - system.base_count] == variable
-  }
-
-  var found = Map<Text, Verdict>()
-  for at, variable in by_name {
-    invariant every name, _ in found { system.names[system.base_count..].has(name) }
-    invariant every set_aside: List<Source> {
-      if solve_all(system, set_aside, solutions) {
-        every done in by_name[..at] {
-          found.get(system.names[done]) is some(each) and is_sound(system, set_aside, done, each)
-        }
-      }
-    }
-
-    prove system.base_count <= variable < system.names.size
-    prove system.names[system.base_count..][variable - system.base_count] == system.names[variable]
-    found[system.names[variable]] = verdict(system, solutions[variable], free)
-  }
-
-  found
-}
-
-// `free` has the variables that the whole model leaves free. Any other variable in a solution is
-// there because statements were set aside.
-fn verdict(system: System, solution: Solution, free: Set<Size>) -> Verdict {
-  claim every set_aside: List<Source> {
-    every variable: Size {
-      if solves(system, set_aside, variable, solution) {
-        is_sound(system, set_aside, variable, result)
-      }
-    }
-  }
-
-  general = general_dimension(system, solution.form, Map())
-  prove every set_aside: List<Source> {
-    every variable: Size {
-      if solves(system, set_aside, variable, solution) and solution.is_settled {
-        is_only_dimension(system, set_aside, variable, general.fixed)
-      }
-    }
-  } by {
-    settled_dimension(system, set_aside, variable, solution.form, general.fixed)
-  }
-
-  if solution.is_settled { return :known(general.fixed) }
-  if solution.form.terms.all(entry => entry.index < system.base_count or free.has(entry.index)) {
-    :undetermined(general)
-  } else {
-    :disputed
-  }
 }
 
 // The scheme, with what's known about the model's variables filled in.
@@ -196,43 +91,6 @@ fn signature(
 
 fn filled_in(form: Form, solutions: Map<Size, Solution>) -> Form {
   form.substitute(index => solutions.get(index)?.form else Form.of_index(index))
-}
-
-fn general_dimension(
-  system: System,
-  form: Form,
-  parameter_names: Map<Size, Text>,
-) -> GeneralDimension {
-  claim lists(system, result.fixed.powers, form, 0, system.base_count)
-  claim if parameter_names.is_empty() { spells(system, result, form) }
-
-  var bases = List<Power>(), variables = List<Power>(), parameters = List<Power>()
-  for at, (index, exponent) in form.exponents() {
-    spec end = if at == form.terms.size {
-      system.names.size
-    } else {
-      min(form.terms[at].index, system.names.size)
-    }
-
-    invariant lists(system, bases, form, 0, min(end, system.base_count))
-    invariant lists(system, variables, form, system.base_count, end)
-    invariant if parameter_names.is_empty() {
-      parameters.is_empty() and form.terms[..at].all(term => term.index < system.names.size)
-    }
-
-    invariant are_in_order(bases) and every power in bases { power.exponent.numerator.value() != 0 }
-
-    if index < system.base_count {
-      bases.push(Power { name: system.names[index], exponent })
-    } else if index < system.names.size {
-      variables.push(Power { name: system.names[index], exponent })
-    } else {
-      parameters.push(Power { name: parameter_names[index], exponent })
-    }
-  }
-
-  variables.sort_by(power => power.name[..])
-  GeneralDimension { parameters, variables, fixed: Dimension.product(bases) }
 }
 
 fn conflict(model: Model, system: System, contradiction: Contradiction) -> Conflict {

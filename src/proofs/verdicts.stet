@@ -1,28 +1,6 @@
-// What each stage of inference hands to the next, and the lemmas behind their claims.
+// Why a settled form gives a variable's only dimension.
 
-part of inference
-
-// Whether no pivot draws on a statement that's set aside.
-spec fn avoids(system: System, echelon: Echelon, set_aside: [Source]) -> Bool {
-  every _, row in echelon.pivots {
-    every weight in row.weights {
-      weight.index < system.origins.size and not set_aside.has(system.origins[weight.index].source)
-    }
-  }
-}
-
-spec fn solves(system: System, set_aside: [Source], variable: Int, solution: Solution) -> Bool {
-  opaque
-
-  forces(system, set_aside, variable, solution.form)
-    and solution.is_settled == solution.form.terms.all(term => term.index < system.base_count)
-}
-
-spec fn solve_all(system: System, set_aside: [Source], solutions: Map<Size, Solution>) -> Bool {
-  every variable in system.base_count..system.names.size {
-    solutions.get(variable) is some(solution) and solves(system, set_aside, variable, solution)
-  }
-}
+part of verdicts
 
 // A form with only bases in it is the same in every solution.
 proof fn settled_dimension(
