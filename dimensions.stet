@@ -49,11 +49,7 @@ pub type NumberError = constant.NumberError
 // function that doesn't exist.
 pub fn infer(statements: Model) -> Report fails ModelError {
   claim if constraints.System.of_model(statements) returns system {
-    succeeds
-      and guarantees.are_sound(system, result.set_aside, result.variables)
-      and every conflict in result.conflicts {
-        guarantees.are_contradictory(system, conflict.places)
-      }
+    succeeds and guarantees.is_right(system, result)
   }
 
   inference.infer(statements)

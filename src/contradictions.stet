@@ -40,8 +40,11 @@ pub data Contradiction { weights: Vector, suspects: List<Size> }
 // one of its suspects so that the same mistake isn't reported again, and repeats until none is
 // left.
 pub fn isolate(dependencies: [Row], trusted_count: Size) -> List<Contradiction> {
+  claim if result.is_empty() { dependencies.all(row => row.terms.is_empty()) }
+
   var rows = copy dependencies, found = List<Contradiction>()
   while shortest_contradiction(rows) is some(at) {
+    invariant if found.is_empty() { rows == dependencies }
     decreases rows.size
 
     row = rows.remove(at)
@@ -73,6 +76,8 @@ fn untrusted(row: Row, trusted_count: Size) -> [Entry] {
 }
 
 fn shortest_contradiction(rows: [Row]) -> Size? {
+  claim if result is none { rows.all(row => row.terms.is_empty()) }
+
   at = try rows.find_min_by(row => (not is_contradiction(row), row.weights.size))
   if is_contradiction(rows[at]) { at } else { none }
 }

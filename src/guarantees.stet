@@ -4,15 +4,47 @@
 import ./certificate { is_along }
 import ./constraints { Origin, System }
 import ./dimension { Dimension, Power }
+import ./elimination { Scaled }
 import ./form { Form }
 import ./model { Source }
-import ./report { GeneralDimension, Place, Verdict }
+import ./report { GeneralDimension, Place, Report, Verdict }
 import ./vector { Entry, Values, total, value_at }
 
 // Whether the values satisfy every statement that isn't set aside.
 pub spec fn allows(system: System, set_aside: [Source], values: Values) -> Bool {
   every at, origin in system.origins {
     set_aside.has(origin.source) or total(system.equations[at], values) == 0
+  }
+}
+
+// Whether `infer` may return this report.
+pub spec fn is_right(system: System, report: Report) -> Bool {
+  // Each verdict follows from the statements that weren't set aside, and those can all hold.
+  are_sound(system, report.set_aside, report.variables)
+    and is_solvable(system, report.set_aside, [])
+    // Each conflict is real.
+    and (every conflict in report.conflicts { are_contradictory(system, conflict.places) })
+    // If there's none, the whole model can hold, however the variables asked for are declared.
+    and (if report.conflicts.is_empty() { is_solvable(system, [], report.needs_declaration) })
+}
+
+// Whether the statements that aren't set aside have a solution for any values of the bases and of
+// the `open` variables.
+pub spec fn is_solvable(system: System, set_aside: [Source], open: [Text]) -> Bool {
+  opaque
+
+  every given: Values {
+    any found: Scaled {
+      allows(system, set_aside, found.values) and keeps(system, open, given, found)
+    }
+  }
+}
+
+pub spec fn keeps(system: System, open: [Text], given: Values, found: Scaled) -> Bool {
+  found.scale > 0 and every index, name in system.names {
+    if index < system.base_count or open.has(name) {
+      value_at(found.values, index) == found.scale * value_at(given, index)
+    }
   }
 }
 

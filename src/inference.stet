@@ -10,7 +10,7 @@ import ./contradictions { Contradiction, disputed_equations, isolate }
 import ./elimination { Echelon, eliminate }
 import ./expression { Expression }
 import ./form { Form }
-import ./guarantees { are_contradictory, are_sound, hold_at, is_at }
+import ./guarantees { are_contradictory, hold_at, is_at, is_right, is_solvable }
 import ./helpers { Scheme }
 import ./model { Model, ModelError, Source }
 import ./report { Conflict, Place, Report, Signature }
@@ -18,31 +18,25 @@ import ./vector { Values }
 import ./verdicts { avoids, general_dimension, solve_variables, variable_indexes, verdicts }
 
 pub fn infer(model: Model) -> Report fails ModelError {
-  claim if System.of_model(model) returns walked {
-    succeeds
-      and are_sound(walked, result.set_aside, result.variables)
-      and every each in result.conflicts { are_contradictory(walked, each.places) }
-  }
+  claim if System.of_model(model) returns walked { succeeds and is_right(walked, result) }
 
   system = System.of_model(model)
-  positions = List<Size>.filled_by(system.equations.size, position => position)
-  var echelon = eliminate(system.equations, positions, system.base_count)
+  var echelon = eliminate_without(system, [])
   free = Set.of(variable_indexes(system).filter(index => echelon.is_free(index)))
+  needs_declaration = free.map(index => system.names[index]).sorted()
+  prove leaves_free(system, echelon, needs_declaration)
   contradictions = isolate(echelon.dependencies, system.declaration_count)
-  set_aside = disputed_sources(system, echelon)
-  if not set_aside.is_empty() {
-    believed = positions.filter(position => not set_aside.has(system.origins[position].source))
-    echelon = eliminate(system.equations, believed, system.base_count)
-  }
-
+  set_aside = disputed_sources(system, echelon).keys().sorted_by(source => "{source}")
+  if not set_aside.is_empty() { echelon = eliminate_without(system, set_aside) }
   if echelon.dependencies.any(row => not row.terms.is_empty()) {
     panic("every contradiction involves a statement that was set aside")
   }
 
+  prove leaves_free(system, echelon, [])
+  prove is_solvable(system, set_aside, [])
+  prove avoids(system, echelon, set_aside)
   echelon.solve_below(system.names.size)
-  listed = set_aside.keys().sorted_by(source => "{source}")
-  prove every source: Source { listed.has(source) == set_aside.has(source) }
-  prove avoids(system, echelon, listed)
+  prove avoids(system, echelon, set_aside)
   solutions = solve_variables(system, echelon)
   helpers = model.helpers.keys().filter(name => not set_aside.has(:helper(name))).sorted()
   Report {
@@ -50,9 +44,41 @@ pub fn infer(model: Model) -> Report fails ModelError {
     signatures: Map.of(helpers, name => {
       (name, signature(system, system.schemes[name], model.helpers[name].parameters, solutions))
     }),
-    needs_declaration: free.map(index => system.names[index]).sorted(),
+    needs_declaration,
     conflicts: contradictions.map(contradiction => conflict(model, system, contradiction)),
-    set_aside: listed,
+    set_aside,
+  }
+}
+
+fn eliminate_without(system: System, set_aside: [Source]) -> Echelon {
+  claim avoids(system, result, set_aside) and leaves_free(system, result, [])
+  claim every open: List<Text> {
+    if result.dependencies.all(row => row.terms.is_empty()) and leaves_free(system, result, open) {
+      is_solvable(system, set_aside, open)
+    }
+  }
+
+  ignored = Set.of(set_aside)
+  positions = List<Size>.filled_by(system.equations.size, position => position)
+  chosen = positions.filter(position => not ignored.has(system.origins[position].source))
+  prove every at, origin in system.origins {
+    positions[at] == at and (set_aside.has(origin.source) or chosen.has(at))
+  }
+
+  echelon = eliminate(system.equations, chosen, system.base_count)
+  prove every open: List<Text> {
+    if echelon.shows_solvable(system.equations, chosen) and leaves_free(system, echelon, open) {
+      is_solvable(system, set_aside, open)
+    }
+  }
+
+  echelon
+}
+
+// Whether the echelon solves for no base, and for none of the `open` variables.
+spec fn leaves_free(system: System, echelon: Echelon, open: [Text]) -> Bool {
+  every index, name in system.names {
+    if index < system.base_count or open.has(name) { not echelon.pivots.has(index) }
   }
 }
 
