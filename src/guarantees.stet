@@ -26,6 +26,17 @@ pub spec fn is_right(system: System, report: Report) -> Bool {
     and (every conflict in report.conflicts { are_contradictory(system, conflict.places) })
     // If there's none, the whole model can hold, however the variables asked for are declared.
     and (if report.conflicts.is_empty() { is_solvable(system, [], report.needs_declaration) })
+    // A variable that isn't known depends on some that are asked for, unless there's a conflict.
+    and every _, verdict in report.variables {
+      waits_only_for(verdict, report.needs_declaration)
+        and (verdict is not :disputed or not report.conflicts.is_empty())
+    }
+}
+
+pub spec fn waits_only_for(verdict: Verdict, names: [Text]) -> Bool {
+  if verdict is :undetermined(general) {
+    not general.variables.is_empty() and general.variables.all(power => names.has(power.name))
+  }
 }
 
 // Whether the statements that aren't set aside have a solution for any values of the bases and of

@@ -15,7 +15,9 @@ import ./helpers { Scheme }
 import ./model { Model, ModelError, Source }
 import ./report { Conflict, Place, Report, Signature }
 import ./vector { Values }
-import ./verdicts { avoids, general_dimension, solve_variables, variable_indexes, verdicts }
+import ./verdicts {
+  are_named, avoids, general_dimension, solve_variables, variable_indexes, verdicts,
+}
 
 pub fn infer(model: Model) -> Report fails ModelError {
   claim if System.of_model(model) returns walked { succeeds and is_right(walked, result) }
@@ -38,9 +40,15 @@ pub fn infer(model: Model) -> Report fails ModelError {
   echelon.solve_below(system.names.size)
   prove avoids(system, echelon, set_aside)
   solutions = solve_variables(system, echelon)
+  prove are_named(system, free, needs_declaration)
+  variables = verdicts(system, solutions, free)
+  if contradictions.is_empty() and variables.any((_, verdict) => verdict is :disputed) {
+    panic("only a contradiction leaves a variable disputed")
+  }
+
   helpers = model.helpers.keys().filter(name => not set_aside.has(:helper(name))).sorted()
   Report {
-    variables: verdicts(system, solutions, free),
+    variables,
     signatures: Map.of(helpers, name => {
       (name, signature(system, system.schemes[name], model.helpers[name].parameters, solutions))
     }),

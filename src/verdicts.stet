@@ -8,7 +8,9 @@ import ./dimension { Dimension, Power, are_in_order }
 import ./elimination { Echelon }
 import ./form { Form }
 import ./fraction { Fraction }
-import ./guarantees { are_sound, forces, is_only_dimension, is_sound, is_term, lists, spells }
+import ./guarantees {
+  are_sound, forces, is_only_dimension, is_sound, is_term, lists, spells, waits_only_for,
+}
 import ./model { Source }
 import ./report { GeneralDimension, Verdict }
 import ./vector { Entry, Values, is_sparse, mentions, total, value_at }
@@ -39,6 +41,10 @@ pub spec fn solve_all(system: System, set_aside: [Source], solutions: Map<Size, 
   every variable in system.base_count..system.names.size {
     solutions.get(variable) is some(solution) and solves(system, set_aside, variable, solution)
   }
+}
+
+pub spec fn are_named(system: System, indexes: Set<Size>, names: [Text]) -> Bool {
+  every index in indexes { index < system.names.size and names.has(system.names[index]) }
 }
 
 pub fn solve_variables(system: System, echelon: Echelon) -> Map<Size, Solution> {
@@ -84,6 +90,14 @@ pub fn verdicts(
     if solve_all(system, set_aside, solutions) { are_sound(system, set_aside, result) }
   }
 
+  claim every set_aside: List<Source> {
+    every names: List<Text> {
+      if solve_all(system, set_aside, solutions) and are_named(system, free, names) {
+        every _, verdict in result { waits_only_for(verdict, names) }
+      }
+    }
+  }
+
   by_name = variable_indexes(system).sorted_by(index => system.names[index][..])
   prove every variable in system.base_count..system.names.size { by_name.has(variable) } by {
     prove variable_indexes(system)[variable - system.base_count] == variable
@@ -96,6 +110,14 @@ pub fn verdicts(
       if solve_all(system, set_aside, solutions) {
         every done in by_name[..at] {
           found.get(system.names[done]) is some(each) and is_sound(system, set_aside, done, each)
+        }
+      }
+    }
+
+    invariant every set_aside: List<Source> {
+      every names: List<Text> {
+        if solve_all(system, set_aside, solutions) and are_named(system, free, names) {
+          every _, each in found { waits_only_for(each, names) }
         }
       }
     }
@@ -116,6 +138,13 @@ fn verdict(system: System, solution: Solution, free: Set<Size>) -> Verdict {
       if solves(system, set_aside, variable, solution) {
         is_sound(system, set_aside, variable, result)
       }
+    }
+  }
+
+  claim every names: List<Text> {
+    if solution.is_settled == solution.form.terms.all(term => term.index < system.base_count)
+        and are_named(system, free, names) {
+      waits_only_for(result, names)
     }
   }
 
