@@ -37,6 +37,8 @@ pub fn unbalanced_base(equations: [Vector], weights: [Entry], base_count: Size) 
   first = try sum.first()
   if first.factor.is_zero() or not has_only_bases(sum, base_count) { return none }
   if sum[1..].any(entry => entry.index == first.index) { return none }
+
+  // Along that base, the sum is its one term, and so isn't 0.
   prove every values: Values {
     if is_along(values, first.index, base_count) { total(sum, values) != 0 }
   }

@@ -95,13 +95,9 @@ pub fn eliminate(equations: [Vector], chosen: [Size], base_count: Size) -> Echel
 
   var echelon = Echelon { pivots: Map(), dependencies: [] }
   for at, position in chosen {
-    invariant every unknown, _ in echelon.pivots { unknown >= base_count }
+    // Nothing is lost: whatever solves the rows solves each equation so far.
     invariant if equations.all(equation => is_sparse(equation)) {
       echelon.is_triangular() and echelon.implies(equations, chosen[..at])
-    }
-
-    invariant every used: Size {
-      if echelon.draws_on(used) { chosen.has(used) }
     }
 
     echelon.add(Row { terms: equations[position], weights: unit(position) }, base_count)

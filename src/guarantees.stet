@@ -1,5 +1,6 @@
-// What a report means, in terms of the model's equations. `infer` claims these, and nothing here
-// runs. certificate.stet says how `values` stands for a way to give dimensions to the unknowns.
+// What a report means, in terms of the model's equations. `infer` claims `is_right`, and nothing
+// here runs. certificate.stet says how `values` stands for a way to give dimensions to the
+// unknowns.
 
 import ./certificate { is_along }
 import ./constraints { Origin, System }
@@ -9,13 +10,6 @@ import ./form { Form }
 import ./model { Source }
 import ./report { GeneralDimension, Place, Report, Verdict }
 import ./vector { Entry, Values, total, value_at }
-
-// Whether the values satisfy every statement that isn't set aside.
-pub spec fn allows(system: System, set_aside: [Source], values: Values) -> Bool {
-  every at, origin in system.origins {
-    set_aside.has(origin.source) or total(system.equations[at], values) == 0
-  }
-}
 
 // Whether `infer` may return this report.
 pub spec fn is_right(system: System, report: Report) -> Bool {
@@ -33,9 +27,17 @@ pub spec fn is_right(system: System, report: Report) -> Bool {
     }
 }
 
+// Whether an undetermined variable depends on at least one of these, and on no other.
 pub spec fn waits_only_for(verdict: Verdict, names: [Text]) -> Bool {
   if verdict is :undetermined(general) {
     not general.variables.is_empty() and general.variables.all(power => names.has(power.name))
+  }
+}
+
+// Whether the values satisfy every statement that isn't set aside.
+pub spec fn allows(system: System, set_aside: [Source], values: Values) -> Bool {
+  every at, origin in system.origins {
+    set_aside.has(origin.source) or total(system.equations[at], values) == 0
   }
 }
 

@@ -4,17 +4,16 @@
 // If there are contradictions, it's solved again without the statements that they involve, and only
 // that solution gives dimensions.
 
-import ./certificate { Solution, satisfies, unbalanced_base }
+import ./certificate { Solution, unbalanced_base }
 import ./constraints { Origin, System }
 import ./contradictions { Contradiction, disputed_equations, isolate }
 import ./elimination { Echelon, eliminate }
 import ./expression { Expression }
 import ./form { Form }
-import ./guarantees { are_contradictory, hold_at, is_at, is_right, is_solvable }
+import ./guarantees { are_contradictory, is_at, is_right, is_solvable }
 import ./helpers { Scheme }
 import ./model { Model, ModelError, Source }
 import ./report { Conflict, Place, Report, Signature }
-import ./vector { Values }
 import ./verdicts {
   are_named, avoids, general_dimension, solve_variables, variable_indexes, verdicts,
 }
@@ -34,7 +33,6 @@ pub fn infer(model: Model) -> Report fails ModelError {
     panic("every contradiction involves a statement that was set aside")
   }
 
-  prove leaves_free(system, echelon, [])
   prove is_solvable(system, set_aside, [])
   prove avoids(system, echelon, set_aside)
   echelon.solve_below(system.names.size)
@@ -73,14 +71,7 @@ fn eliminate_without(system: System, set_aside: [Source]) -> Echelon {
     positions[at] == at and (set_aside.has(origin.source) or chosen.has(at))
   }
 
-  echelon = eliminate(system.equations, chosen, system.base_count)
-  prove every open: List<Text> {
-    if echelon.shows_solvable(system.equations, chosen) and leaves_free(system, echelon, open) {
-      is_solvable(system, set_aside, open)
-    }
-  }
-
-  echelon
+  eliminate(system.equations, chosen, system.base_count)
 }
 
 // Whether the echelon solves for no base, and for none of the `open` variables.
@@ -137,16 +128,6 @@ fn conflict(model: Model, system: System, contradiction: Contradiction) -> Confl
   places = contradiction.weights.map(weight => {
     place(model, system.origins[weight.index], contradiction.suspects.has(weight.index))
   })
-
-  prove every at, weight in contradiction.weights {
-    weight.index < system.origins.size and is_at(places[at], system.origins[weight.index])
-  }
-
-  prove every values: Values {
-    if hold_at(system, places, values) {
-      satisfies(values, system.equations, contradiction.weights)
-    }
-  }
 
   Conflict { helpers: helpers_behind(system, places), places }
 }

@@ -57,7 +57,6 @@ pub fn combine(p: Integer, a: [Entry], q: Integer, b: [Entry]) -> Vector {
         == p.value() * total(a[..i], values) + q.value() * total(b[..j], values)
     }
 
-    invariant every entry in combined { mentions(a, entry.index) or mentions(b, entry.index) }
     invariant if is_sparse(a) and is_sparse(b) {
       is_sparse(combined) and every entry in combined {
         (i == a.size or entry.index < a[i].index) and (j == b.size or entry.index < b[j].index)

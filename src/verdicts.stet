@@ -7,7 +7,6 @@ import ./constraints { System }
 import ./dimension { Dimension, Power, are_in_order }
 import ./elimination { Echelon }
 import ./form { Form }
-import ./fraction { Fraction }
 import ./guarantees {
   are_sound, forces, is_only_dimension, is_sound, is_term, lists, spells, waits_only_for,
 }
@@ -30,6 +29,8 @@ pub spec fn avoids(system: System, echelon: Echelon, set_aside: [Source]) -> Boo
   }
 }
 
+// Whether the solution follows from the statements that aren't set aside, and is called settled
+// just when it has only bases in it.
 pub spec fn solves(system: System, set_aside: [Source], variable: Int, solution: Solution) -> Bool {
   opaque
 
@@ -37,7 +38,11 @@ pub spec fn solves(system: System, set_aside: [Source], variable: Int, solution:
     and solution.is_settled == solution.form.terms.all(term => term.index < system.base_count)
 }
 
-pub spec fn solve_all(system: System, set_aside: [Source], solutions: Map<Size, Solution>) -> Bool {
+pub spec fn solves_all(
+  system: System,
+  set_aside: [Source],
+  solutions: Map<Size, Solution>,
+) -> Bool {
   every variable in system.base_count..system.names.size {
     solutions.get(variable) is some(solution) and solves(system, set_aside, variable, solution)
   }
@@ -49,7 +54,7 @@ pub spec fn are_named(system: System, indexes: Set<Size>, names: [Text]) -> Bool
 
 pub fn solve_variables(system: System, echelon: Echelon) -> Map<Size, Solution> {
   claim every set_aside: List<Source> {
-    if avoids(system, echelon, set_aside) { solve_all(system, set_aside, result) }
+    if avoids(system, echelon, set_aside) { solves_all(system, set_aside, result) }
   }
 
   var solutions = Map<Size, Solution>()
@@ -87,12 +92,12 @@ pub fn verdicts(
   free: Set<Size>,
 ) -> Map<Text, Verdict> {
   claim every set_aside: List<Source> {
-    if solve_all(system, set_aside, solutions) { are_sound(system, set_aside, result) }
+    if solves_all(system, set_aside, solutions) { are_sound(system, set_aside, result) }
   }
 
   claim every set_aside: List<Source> {
     every names: List<Text> {
-      if solve_all(system, set_aside, solutions) and are_named(system, free, names) {
+      if solves_all(system, set_aside, solutions) and are_named(system, free, names) {
         every _, verdict in result { waits_only_for(verdict, names) }
       }
     }
@@ -107,7 +112,7 @@ pub fn verdicts(
   for at, variable in by_name {
     invariant every name, _ in found { system.names[system.base_count..].has(name) }
     invariant every set_aside: List<Source> {
-      if solve_all(system, set_aside, solutions) {
+      if solves_all(system, set_aside, solutions) {
         every done in by_name[..at] {
           found.get(system.names[done]) is some(each) and is_sound(system, set_aside, done, each)
         }
@@ -116,7 +121,7 @@ pub fn verdicts(
 
     invariant every set_aside: List<Source> {
       every names: List<Text> {
-        if solve_all(system, set_aside, solutions) and are_named(system, free, names) {
+        if solves_all(system, set_aside, solutions) and are_named(system, free, names) {
           every _, each in found { waits_only_for(each, names) }
         }
       }

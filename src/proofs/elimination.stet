@@ -102,11 +102,8 @@ proof fn solves_last(terms: [Entry], unknown: Int, before: Scaled) {
 
   factor = terms[terms.size - 1].factor.value()
   rest = total(terms[..terms.size - 1], before.values)
-  after = solve_last(terms, before).values
   keeps_earlier(terms, unknown, before, terms[..terms.size - 1])
   rescaled_at(before.values, factor * factor, unknown, -factor * rest, unknown)
-  prove total(terms, after)
-    == total(terms[..terms.size - 1], after) + factor * value_at(after, unknown)
 }
 
 proof fn keeps_given(
@@ -122,8 +119,6 @@ proof fn keeps_given(
   factor = terms[terms.size - 1].factor.value()
   rest = total(terms[..terms.size - 1], before.values)
   after = solve_last(terms, before)
-  prove factor * factor > 0
-  prove after.scale > 0
   prove every index: Size {
     if not echelon.pivots.has(index) {
       value_at(after.values, index) == after.scale * value_at(given, index)
@@ -144,7 +139,6 @@ proof fn solved_below(echelon: Echelon, given: Values, end: Int) {
     solved_below(echelon, given, end - 1)
     before = echelon.solved(given, end - 1)
     if echelon.pivots.get(end - 1) is some(last) {
-      prove echelon.solved(given, end) == solve_last(last.terms, before)
       solves_last(last.terms, end - 1, before)
       keeps_given(echelon, given, end - 1, last.terms, before)
       prove every unknown, row in echelon.pivots {

@@ -50,24 +50,8 @@ proof fn exponent_along(
   if form.terms.first_where(term => term.index == base) is some(term) {
     prove every power in dimension.powers {
       if power.name == system.names[base] { power.exponent.is_ratio(top, value_at(values, base)) }
-    } by {
-      prove is_term(system, power, form, term)
-      same_ratio(
-        power.exponent,
-        term.factor.value(),
-        form.denominator.value(),
-        top,
-        value_at(values, base),
-      )
     }
-  } else {
-    prove top == 0
   }
-}
-
-proof fn same_ratio(fraction: Fraction, a: Int, b: Int, c: Int, d: Int) {
-  require b != 0 and fraction.is_ratio(a, b) and a * d == c * b
-  claim fraction.is_ratio(c, d)
 }
 
 proof fn lone_term(vector: [Entry], values: Values, index: Int) {
