@@ -27,3 +27,7 @@ test "a statement that's removed leaves no trace, and frees its name" {
   expect model == Model(["length"])
   model.declare("x", "length^2")
 }
+
+test "the order of the bases doesn't matter, and nor does repeating one" {
+  expect Model(["time", "length", "time"]) == Model(["length", "time"])
+}

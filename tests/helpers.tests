@@ -100,3 +100,23 @@ test "a bad call is traced through a helper's body if the signature names anothe
   report = report_of([declaration, "x: time", "f(p) := p * (g + h)", "x = f(1)"])
   expect report.conflicts.size == 1 and report.set_aside.has(:helper("f")) == is_set_aside
 }
+
+test "a conflict names every helper that it relies on, however deep, and no other" {
+  report = report_of([
+    "t: time",
+    "inner(p) := log(p)",
+    "middle(p) := inner(p)",
+    "outer(p) := middle(p)",
+    "other(p) := spare(p)",
+    "spare(p) := p",
+    "other(t) * outer(t)",
+  ])
+
+  expect report.conflicts.map(conflict => conflict.helpers.join(" ")) == ["inner middle outer"]
+}
+
+test "the order of helpers that don't call each other changes nothing" {
+  first = report_of(["f() := x + 1 [time]", "g() := x + 1 [mass]"])
+  second = report_of(["g() := x + 1 [mass]", "f() := x + 1 [time]"])
+  expect first.conflicts.size == 1 and "{first}" == "{second}"
+}
