@@ -21,7 +21,7 @@
 7. Declaring the variables that I'm asked for settles all the rest, and I'm asked for no more than that takes.
 
 ## Other rules
-- There can be exponentially many conflicts, so the report aims at one for each mistake. Leaving out all of their suspects leaves no contradiction. If leaving out one place would mend the model, there's one conflict, and its suspects are all such places. A declaration is never a suspect.
+- There can be exponentially many conflicts, so the report aims at one for each mistake. Leaving out all of their suspects leaves no contradiction. If leaving out one place would mend the model, there's one conflict, and its suspects are all such places. (For a place in a helper's body, see the open questions.) A declaration is never a suspect.
 - Changing the formulas' labels may change which conflicts are listed, but never a dimension or a signature.
 - The variables to declare are chosen first from those that no formula `x = ...` works out, and then by name.
 - A constant exponent is numbers joined by `+ - * /` and whole powers. Anything else counts as a variable exponent, even `sqrt(4)`, or a helper's parameter that's always passed a number. A constant exponent that divides by zero is an error.
