@@ -87,14 +87,35 @@ test "helpers that each call the next twice aren't expanded" {
   expect verdict_of("x", lines.map(line => line[..])) == "length^1267650600228229401496703205376"
 }
 
-// The next two pin down an open question in NOTES.md.
-test "a helper that contradicts itself holds its calls to the first reading of its body" {
-  (body, conflict_count) = each(("1 [time] + 1 [length]", 1), ("1 [length] + 1 [time]", 2))
+test "a helper that contradicts itself gets one conflict, whichever term comes first" {
+  body = each("1 [time] + 1 [length]", "1 [length] + 1 [time]")
   report = report_of(["t: time", "f(p) := p + {body}", "x = f(t)", "y = t"])
-  expect report.conflicts.size == conflict_count
+  expect report.conflicts.size == 1
   expect report.set_aside == [:formula("x = f(t)"), :helper("f")]
 }
 
+test "a helper that contradicts the declarations gets no sound formula blamed" {
+  // One of these names comes before tip, and one after it.
+  rate = each("fee", "wage")
+  report = report_of([
+    "{rate}: money / time",
+    "tip: money",
+    "price: money",
+    "total(p) := p + {rate} + tip",
+    "doubled(p) := 2 * total(p)",
+    "net = price / 2",
+    "a = total(price)",
+    "b = doubled(net)",
+  ])
+
+  expect report.conflicts.size == 1 and report.conflicts[0].helpers.is_empty()
+  expect report.conflicts[0].places.all(place => place.source is not :formula(_))
+  expect report.dimension_of("net") == parse_dimension("money")
+  expect report.variables["a"] == :disputed and report.variables["b"] == :disputed
+  expect report.needs_declaration.is_empty()
+}
+
+// This pins down an open question in NOTES.md.
 test "a bad call is traced through a helper's body if the signature names another variable" {
   (declaration, is_set_aside) = each(("g: length", false), ("h: length", true))
   report = report_of([declaration, "x: time", "f(p) := p * (g + h)", "x = f(1)"])
