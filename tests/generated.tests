@@ -3,10 +3,13 @@
 import dimensions { Dimension, Relation, Source, infer }
 import random
 import ./plain {
-  PlainSignature, Statement, calls, check, exponents_of, general_exponents, list_functions,
-  pure_functions, symbol,
+  PlainSignature, Statement, calls, check, exponents_of, general_exponents, is_broken,
+  list_functions, pure_functions, symbol,
 }
-import ./samples { model_from, random_dimension, random_statements, variables }
+import ./samples {
+  calls_broken_helper, model_from, random_dimension, random_statements, random_statements_where,
+  variables,
+}
 
 test "there's a conflict exactly when the model has no solution" (seed: u64) {
   statements = random_statements(seed)
@@ -22,6 +25,17 @@ test "a conflict's places are contradictory without the rest of the model" (seed
       conflict.places.map(place => place.source) + conflict.helpers.map(name => Source.helper(name))
     listed = statements.filter(statement => sources.has(statement.source))
     expect not check(listed, conflict.places).is_solvable
+  }
+}
+
+test "no conflict takes for granted a helper that has to be mended" (seed: u64) {
+  statements = random_statements_where(seed, calls_broken_helper)
+  report = infer(model_from(statements))
+  for helper in statements {
+    if helper.source is :helper(name) and is_broken(helper, statements) {
+      expect report.set_aside.has(helper.source)
+      expect report.conflicts.all(conflict => not conflict.helpers.has(name))
+    }
   }
 }
 

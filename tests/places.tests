@@ -2,17 +2,17 @@
 
 import dimensions { Expression, Report, Source, infer }
 import ./plain { Checker, Requirement, Statement, calls, can_all_hold, check, requirements_of }
-import ./samples { model_from, random_statements }
+import ./samples { calls_broken_helper, model_from, random_statements }
 
 data Case { statements: List<Statement>, requirements: List<Requirement>, report: Report }
 
-// Returns the first model from this seed on that has a contradiction, and whose places are defined.
+// Returns the first model from this seed on that has a contradiction.
 fn contradictory_case(seed: u64) -> Case {
   var next = seed
   loop {
     statements = random_statements(next)
     next = next +% 1
-    requirements = requirements_of(statements) else continue
+    requirements = requirements_of(statements)
     expect can_all_hold(requirements) == check(statements).is_solvable
     if not can_all_hold(requirements) {
       return Case { statements, requirements, report: infer(model_from(statements)) }
@@ -129,6 +129,7 @@ test "the contradictory models cover long conflicts, several at once, and helper
   expect conflicts.count(conflict => conflict.places.size > 4) > 20
   expect conflicts.count(conflict => not conflict.helpers.is_empty()) > 10
   expect conflicts.count(each => each.places.any(place => place.source is :helper(_))) > 10
+  expect cases.count(case => calls_broken_helper(case.statements)) > 5
   expect cases.count(case => {
     case.requirements.count(each => is_linked(each, case.requirements)) <= most_linked_places
   }) > 150

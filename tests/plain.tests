@@ -124,21 +124,25 @@ pub fn check(statements: [Statement], only: [Place] = [], ignoring: [Source] = [
   checker
 }
 
-// Lists every place of a model. Returns none if a helper that's called contradicts itself, since
-// then it has no one signature for its calls to fit.
-pub fn requirements_of(statements: [Statement]) -> List<Requirement>? {
+// Lists every place of a model.
+pub fn requirements_of(statements: [Statement]) -> List<Requirement> {
   var checker = Checker { statements, uses_signatures: true }
-  for statement in statements {
-    if statement.source is :helper(name) and statements.any(each => calls(each.tree, name)) {
-      var alone = Checker { statements, uses_signatures: true }
-      alone.add(statement)
-      if not alone.is_solvable { return none }
+  for statement in statements { checker.add(statement) }
+  checker.requirements
+}
+
+// Whether a helper has to be mended whatever the formulas say, or calls one that does.
+pub fn is_broken(helper: Statement, statements: [Statement]) -> Bool {
+  var alone = Checker { statements, uses_signatures: true }
+  for each in statements {
+    if each.source is :helper(name) and calls(helper.tree, name) and is_broken(each, statements) {
+      return true
     }
 
-    checker.add(statement)
+    if each.source is :declaration(_) or each.source == helper.source { alone.add(each) }
   }
 
-  checker.requirements
+  not alone.is_solvable
 }
 
 pub fn calls(tree: Expression, function: Str) -> Bool {
@@ -290,6 +294,8 @@ fn Checker.call_by_signature(
   parts: [Exponents],
   spot: Spot,
 ) -> Exponents {
+  // There's no telling what it will take or return, once it's mended.
+  if is_broken(helper, @statements) { return @unknown() }
   signature = Checker { statements: @statements, uses_signatures: true }.signature(helper)
   for at, needed in signature.parameters {
     if needed == symbol("'{at}") { continue }

@@ -2,7 +2,7 @@
 
 import dimensions { Dimension, Expression, Fraction, Model, Relation }
 import random { Rng }
-import ./plain { Statement, list_functions, pure_functions }
+import ./plain { Statement, calls, is_broken, list_functions, pure_functions }
 
 pub const variables: List<Text> = ["a", "b", "c", "d", "e", "g"]
 
@@ -119,6 +119,24 @@ pub fn random_statements(seed: u64) -> List<Statement> {
   }
 
   statements
+}
+
+pub fn calls_broken_helper(statements: [Statement]) -> Bool {
+  statements.any(helper => {
+    helper.source is :helper(name)
+      and statements.any(each => calls(each.tree, name))
+      and is_broken(helper, statements)
+  })
+}
+
+// Returns the first model from this seed on that's of the wanted kind.
+pub fn random_statements_where(seed: u64, is_wanted: fn([Statement]) -> Bool) -> List<Statement> {
+  var next = seed
+  loop {
+    statements = random_statements(next)
+    if is_wanted(statements) { return statements }
+    next = next +% 1
+  }
 }
 
 pub fn model_from(statements: [Statement]) -> Model {
