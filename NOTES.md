@@ -5,7 +5,7 @@
 - **Can a declaration be the mistake?** It's listed in a conflict that needs it, but it's taken as true, so a declared variable always keeps its dimension.
 - **Can a helper's definition be the mistake?** If a call doesn't fit, the call is blamed, and the helper's other calls are still believed. The conflict names the helper. A helper is set aside, with all its callers, only when a place in its own body is part of a contradiction.
 - **What does it mean to leave out a place in a helper's body?** The helper's calls are still held to the signature of the whole body, so "minimal" and "would mend the model" take signatures as fixed. A user may notice that in two ways:
-  - A helper with a contradiction in it holds its calls to the first reading of its body, so one slip there can get a second conflict at a call.
+  - If a body contradicts other formulas, and not just itself or the declarations, one slip there can get further conflicts at its calls.
   - If a body ties two variables together, as `g + h` does, its calls are stated in terms of the one that would be asked for first. A bad call that involves only the other is traced through the body, and so the helper is set aside.
 - **Does `price = 12` say that price is a pure number?** It's taken to, as `x + 1` does. A number with a dimension is written `12 [money]`.
 - **Are recursive helpers needed?** They're refused with an error, since formulas seldom have them.
@@ -22,6 +22,7 @@
 
 ## Other rules
 - There can be exponentially many conflicts, so the report aims at one for each mistake. Leaving out all of their suspects leaves no contradiction. If leaving out one place would mend the model, there's one conflict, and its suspects are all such places. (For a place in a helper's body, see the open questions.) A declaration is never a suspect.
+- The calls of a helper whose body contradicts itself or the declarations aren't checked against it until it's mended, and nor are those of a helper that calls it. A mistake in one of those calls shows up then.
 - Changing the formulas' labels may change which conflicts are listed, but never a dimension or a signature.
 - The variables to declare are chosen first from those that no formula `x = ...` works out, and then by name.
 - A constant exponent is numbers joined by `+ - * /` and whole powers. Anything else counts as a variable exponent, even `sqrt(4)`, or a helper's parameter that's always passed a number. A constant exponent that divides by zero is an error.

@@ -4,6 +4,7 @@
 import ./builtins { Behavior, builtin }
 import ./constant { constant_value }
 import ./dimension { Dimension }
+import ./elimination { eliminate_all }
 import ./expression { Expression }
 import ./form { Form }
 import ./fraction { Fraction }
@@ -40,6 +41,14 @@ pub type System {
   // call of it.
   pub readonly calls: List<(Source, Text)> = [],
 
+  // What the calls of broken helpers would require, by their schemes. These have no places and are
+  // never held against anyone. They only show which variables not to ask for.
+  pub readonly guesses: List<Vector> = [],
+
+  // The helpers whose bodies contradict themselves or the declarations, and the helpers that call
+  // those. Their schemes are just one reading of bodies that have to change.
+  broken_helpers: Set<Text> = Set(),
+
   // The parameters of the helper whose body is being walked.
   parameter_indexes: Map<Text, Size> = Map(),
   base_indexes: Map<Text, Size>,
@@ -47,6 +56,7 @@ pub type System {
   next_index: Size,
 }
   claim @origins.size == @equations.size and every equation in @equations { is_sparse(equation) }
+  claim every guess in @guesses { is_sparse(guess) }
 
   // The bases are in order of name, and no two variables share one.
   claim @base_count <= @names.size
@@ -109,7 +119,7 @@ fn numbered(names: [Text], first: Size) -> Map<Text, Size> {
 // The body's equations stay in the system, since they may also say something about the model's
 // variables, or contradict one another.
 fn System.add_helper(edit self, name: Str, helper: Helper) {
-  first_equation = @equations.size
+  (first_equation, first_guess, first_call) = (@equations.size, @guesses.size, @calls.size)
   first_parameter = @next_index
   count = helper.parameters.size
   @parameter_indexes = numbered(helper.parameters, first_parameter)
@@ -117,8 +127,14 @@ fn System.add_helper(edit self, name: Str, helper: Helper) {
   returned = @fresh_unknown()
   body = @walk(helper.body, Position { source: :helper(name) })
   @parameter_indexes.clear()
-  equations = @equations[first_equation..] + [returned.equation_with(body)]
+  required = @equations[first_equation..]
+  equations = required + @guesses[first_guess..] + [returned.equation_with(body)]
   @schemes[name] = Scheme.of_body(equations, first_parameter, count, @base_count)
+  if @calls[first_call..].any(((_, callee)) => @broken_helpers.has(callee))
+      or eliminate_all(@equations[..@declaration_count] + required, @base_count)
+        .has_contradiction() {
+    @broken_helpers.add(name)
+  }
 }
 
 // Where the walk has got to.
@@ -255,16 +271,33 @@ fn System.walk_helper_call(edit self, name: Str, call: Expression, position: Pos
   for at, parameter in scheme.parameters {
     arguments.push(@walk_child(call, at, position))
     needed = parameter else continue
-    @equate(arguments[at], scheme.apply(needed, arguments), position.child(at), :fits_helper(name))
+    fitting = scheme.apply(needed, arguments)
+    @equate_for_call(name, arguments[at], fitting, position.child(at), :fits_helper(name))
   }
 
   // The result gets an equation of its own, so that a conflict which relies on it lists the call.
   returned = @fresh_unknown()
   if scheme.result is some(form) {
-    @equate(returned, scheme.apply(form, arguments), position, :returned_by_helper(name))
+    given = scheme.apply(form, arguments)
+    @equate_for_call(name, returned, given, position, :returned_by_helper(name))
   }
 
   returned
+}
+
+fn System.equate_for_call(
+  edit self,
+  helper: Str,
+  left: Form,
+  right: Form,
+  position: Position,
+  rule: Rule,
+) {
+  if @broken_helpers.has(helper) {
+    @guesses.push(left.equation_with(right))
+  } else {
+    @equate(left, right, position, rule)
+  }
 }
 
 fn System.equate(edit self, left: Form, right: Form, position: Position, rule: Rule) {

@@ -106,6 +106,14 @@ pub fn eliminate(equations: [Vector], chosen: [Size], base_count: Size) -> Echel
   echelon
 }
 
+pub fn eliminate_all(equations: [Vector], base_count: Size) -> Echelon {
+  eliminate(equations, List.filled_by(equations.size, at => at), base_count)
+}
+
+pub fn Echelon.has_contradiction(self) -> Bool {
+  @dependencies.any(row => not row.terms.is_empty())
+}
+
 fn Echelon.add(edit self, take added: Row, base_count: Size) {
   claim every unknown, _ in @pivots { unknown >= base_count or (old @pivots).has(unknown) }
   claim if (old self).is_triangular() and is_sparse((old added).terms) {

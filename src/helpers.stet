@@ -3,7 +3,7 @@
 
 import graph
 import ./certificate { forced_solution }
-import ./elimination { eliminate }
+import ./elimination { eliminate_all }
 import ./form { Form }
 import ./model { Model, ModelError }
 import ./vector { Vector, is_sparse }
@@ -21,7 +21,7 @@ pub fn Scheme.of_body(
 ) -> Scheme {
   proved require every equation in equations { is_sparse(equation) }
 
-  var echelon = eliminate(equations, List.filled_by(equations.size, at => at), base_count)
+  var echelon = eliminate_all(equations, base_count)
   echelon.solve_below(first_parameter + count + 1)
   var forms = List<Form?>()
   for index in first_parameter..=first_parameter + count {

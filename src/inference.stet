@@ -7,7 +7,7 @@
 import ./certificate { Solution, unbalanced_base }
 import ./constraints { Origin, System }
 import ./contradictions { Contradiction, disputed_equations, isolate }
-import ./elimination { Echelon, eliminate }
+import ./elimination { Echelon, eliminate, eliminate_all }
 import ./expression { Expression }
 import ./form { Form }
 import ./guarantees { are_contradictory, is_at, is_right, is_solvable }
@@ -23,13 +23,13 @@ pub fn infer(model: Model) -> Report fails ModelError {
 
   system = System.of_model(model)
   var echelon = eliminate_without(system, [])
-  free = Set.of(variable_indexes(system).filter(index => echelon.is_free(index)))
+  free = Set.of(variables_to_ask_for(system, echelon))
   needs_declaration = free.map(index => system.names[index]).sorted()
   prove leaves_free(system, echelon, needs_declaration)
   contradictions = isolate(echelon.dependencies, system.declaration_count)
   set_aside = disputed_sources(system, echelon).keys().sorted_by(source => "{source}")
   if not set_aside.is_empty() { echelon = eliminate_without(system, set_aside) }
-  if echelon.dependencies.any(row => not row.terms.is_empty()) {
+  if echelon.has_contradiction() {
     panic("every contradiction involves a statement that was set aside")
   }
 
@@ -79,6 +79,18 @@ spec fn leaves_free(system: System, echelon: Echelon, open: [Text]) -> Bool {
   every index, name in system.names {
     if index < system.base_count or open.has(name) { not echelon.pivots.has(index) }
   }
+}
+
+// The free variables, except those that a call of a broken helper should settle once it's mended.
+fn variables_to_ask_for(system: System, echelon: Echelon) -> List<Size> {
+  claim every index in result {
+    system.base_count <= index < system.names.size and echelon.is_free(index)
+  }
+
+  free = variable_indexes(system).filter(index => echelon.is_free(index))
+  if system.guesses.is_empty() { return free }
+  mended = eliminate_all(system.equations + system.guesses, system.base_count)
+  free.filter(index => mended.is_free(index))
 }
 
 fn disputed_sources(system: System, echelon: Echelon) -> Set<Source> {

@@ -135,8 +135,8 @@ pub fn verdicts(
   found
 }
 
-// `free` has the variables that the whole model leaves free. Any other variable in a solution is
-// there because statements were set aside.
+// `free` has the variables that need a declaration. Any other variable in a solution is there
+// because statements were set aside.
 fn verdict(system: System, solution: Solution, free: Set<Size>) -> Verdict {
   claim every set_aside: List<Source> {
     every variable: Size {
