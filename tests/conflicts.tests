@@ -93,3 +93,17 @@ test "a place says what's required of it" {
   report = report_of(["a: length", "t: time", "twice(p) := 2 * p", formula])
   expect report.conflicts[0].places.any(place => "{place}" == "formula {formula}: {expected}")
 }
+
+fn report_by_line(formulas: [Str]) -> Report {
+  var model = model_of(["a: length", "t: time"])
+  for at, formula in formulas { model.add_formula("line {at + 1}", formula) }
+  infer(model)
+}
+
+test "formulas that are labeled by their lines get the same conflicts in another order" {
+  first = report_by_line(["x = z", "x = t", "x = a * z", "z = t", "y = x * y"])
+  second = report_by_line(["y = x * y", "x = a * z", "z = t", "x = t", "x = z"])
+  expect first.conflicts.size == second.conflicts.size
+  expect suspects(first).map(found => found.sorted())
+    == suspects(second).map(found => found.sorted())
+}
