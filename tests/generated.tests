@@ -169,18 +169,60 @@ test "the order of the statements changes nothing" (seed: u64) {
   expect shuffled == report and "{shuffled}" == "{report}"
 }
 
-// Labels set the order in which the solver sees the formulas.
-test "other labels give the same dimensions and signatures" (seed: u64) {
-  var statements = random_statements(seed), rng = random.new(seed +% 1)
-  report = infer(model_from(statements))
+// Shuffles the statements, and labels each formula by its new position.
+fn relabeled(take statements: List<Statement>, edit rng: random.Rng) -> List<Statement> {
   rng.shuffle(edit statements)
   for at, edit statement in statements {
     if statement.source is :formula(_) { statement.source = :formula("{at}") }
   }
 
-  relabeled = infer(model_from(statements))
-  expect relabeled.variables == report.variables and relabeled.signatures == report.signatures
-  expect relabeled.needs_declaration == report.needs_declaration
+  statements
+}
+
+test "other labels give the same dimensions and signatures" (seed: u64) {
+  statements = random_statements(seed)
+  var rng = random.new(seed +% 1)
+  report = infer(model_from(statements))
+  other = infer(model_from(relabeled(statements, edit rng)))
+  expect other.variables == report.variables and other.signatures == report.signatures
+  expect other.needs_declaration == report.needs_declaration
+}
+
+// A report's conflicts and what it sets aside, with each formula called by its own text.
+fn blame_without_labels(statements: [Statement]) -> List<List<Text>> {
+  names = Map.of(
+    statements,
+    statement => (
+      statement.source,
+      if statement.source is :formula(_) { "{statement.tree}" } else { "{statement.source}" },
+    ),
+  )
+
+  report = infer(model_from(statements))
+  conflicts = report.conflicts.map(conflict => {
+    places = conflict.places.map(place => {
+      "{names[place.source]} {place.path} {place.rule} {place.is_suspect}"
+    })
+
+    places.sorted() + conflict.helpers
+  })
+
+  conflicts + [report.set_aside.map(source => names[source]).sorted()]
+}
+
+test "other labels give the same conflicts and suspects" (seed: u64) {
+  var statements = random_statements(seed), rng = random.new(seed +% 1)
+
+  // A second model's formulas make for several contradictions that overlap.
+  for each in random_statements(seed +% 2) {
+    if each.source is :formula(label)
+        and not calls(each.tree, "f0")
+        and not calls(each.tree, "f1") {
+      statements.push(Statement { ..each, source: :formula("more {label}") })
+    }
+  }
+
+  expect blame_without_labels(relabeled(statements, edit rng)) == blame_without_labels(statements)
 }
 
 test "the random models cover sound, open and contradictory cases" {
