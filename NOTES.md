@@ -23,7 +23,7 @@
 ## Other rules
 - There can be exponentially many conflicts, so the report aims at one for each mistake. Leaving out all of their suspects leaves no contradiction. If leaving out one place would mend the model, there's one conflict, and its suspects are all such places. (For a place in a helper's body, see the open questions.) A declaration is never a suspect.
 - The calls of a helper whose body contradicts itself or the declarations aren't checked against it until it's mended, and nor are those of a helper that calls it. A mistake in one of those calls shows up then.
-- Changing the formulas' labels may change which conflicts are listed, but never a dimension or a signature.
+- A conflict lists its formulas in order of label, and of two formulas that say just the same, it may name either. Labels change nothing else, so they can be line numbers.
 - The variables to declare are chosen first from those that no formula `x = ...` works out, and then by name.
 - A constant exponent is numbers joined by `+ - * /` and whole powers. Anything else counts as a variable exponent, even `sqrt(4)`, or a helper's parameter that's always passed a number. A constant exponent that divides by zero is an error.
 - A helper with the name of a built-in function takes its place. A parameter hides a variable of the same name.

@@ -84,11 +84,17 @@ pub fn System.of_model(model: Model) -> System fails ModelError {
   }
 
   for name in callees_first(model) { system.add_helper(name, model.helpers[name]) }
-  for label in model.formulas.keys().sorted() {
+  for label in labels_by_content(model) {
     _ = system.walk(model.formulas[label], Position { source: :formula(label) })
   }
 
   system
+}
+
+// The order of the equations decides which conflicts are listed. So it comes from what the formulas
+// say, since a label may be no more than a line number.
+fn labels_by_content(model: Model) -> List<Text> {
+  model.formulas.map((label, formula) => (formula.sort_key(), label)).sorted().map(each => each.1)
 }
 
 // A user would rather declare an input than a variable that a formula `x = ...` works out.

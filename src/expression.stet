@@ -80,6 +80,30 @@ internal fn Expression.part_at(self, path: [Size]) -> Expression {
   @child(at).part_at(path[1..])
 }
 
+// A key to put expressions in order by. Unlike their text, it tells apart trees such as a sum of
+// one term and that term.
+internal fn Expression.sort_key(self) -> List<(Text, Size)> {
+  var key = List<(Text, Size)>()
+  @each_part(part => key.push((part.heading(), part.child_count())))
+  key
+}
+
+// What an expression is, apart from its children.
+fn Expression.heading(self) -> Text {
+  match self {
+    :number(value) => "number {value}"
+    :quantity(value, dimension) => "quantity {value} {dimension}"
+    :variable(name) => "variable {name}"
+    :sum(_) => "sum"
+    :negate(_) => "negate"
+    :product(_) => "product"
+    :reciprocal(_) => "reciprocal"
+    :power(_, _) => "power"
+    :compare(relation, _, _) => "compare {relation.symbol}"
+    :call(name, _) => "call {name}"
+  }
+}
+
 // How tightly an expression's text holds together, loosest first.
 type Binding = comparison | sum | product | sign | power | atom
 

@@ -133,15 +133,21 @@ fn filled_in(form: Form, solutions: Map<Size, Solution>) -> Form {
 fn conflict(model: Model, system: System, contradiction: Contradiction) -> Conflict {
   claim are_contradictory(system, result.places)
 
-  if unbalanced_base(system.equations, contradiction.weights, system.base_count) is none {
+  weights = contradiction.weights.sorted_by(weight => listing_key(system.origins[weight.index]))
+  if unbalanced_base(system.equations, weights, system.base_count) is none {
     panic("a contradiction's weights cancel every unknown, and leave a base dimension")
   }
 
-  places = contradiction.weights.map(weight => {
+  places = weights.map(weight => {
     place(model, system.origins[weight.index], contradiction.suspects.has(weight.index))
   })
 
   Conflict { helpers: helpers_behind(system, places), places }
+}
+
+// A conflict lists its formulas last, in order of label.
+fn listing_key(origin: Origin) -> (Bool, Str) {
+  if origin.source is :formula(label) { (true, label[..]) } else { (false, "") }
 }
 
 fn helpers_behind(system: System, places: [Place]) -> List<Text> {

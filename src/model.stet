@@ -50,8 +50,8 @@ pub ModelError is Shown {
   }
 }
 
-// Every statement has a name of its own, and inference takes them in order of those names. That's
-// why the order in which they were added makes no difference.
+// Every statement has a name of its own. Inference sorts the statements, so the order in which they
+// were added makes no difference.
 pub type Model {
   internal readonly bases: List<Text>,
   internal declarations: Map<Text, Dimension> = Map(),
