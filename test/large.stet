@@ -81,6 +81,23 @@ fn simultaneous(count: Size) -> Sample {
   sample
 }
 
+// Each formula adds 30 terms to the one before, two at a time, as in a tree from most parsers.
+fn pairwise_sums(count: Size) -> Sample {
+  var rng = random.new(3)
+  var sample = declared_sample(edit rng)
+  for n in declared_count..declared_count + count {
+    var sum = "v{n - 1}"
+    for _ in 0..30 {
+      sum = "({sum} + v{declared_count - 1 + rng.below(n - declared_count + 1)})"
+    }
+
+    sample.model.add_formula("f{n}", "v{n} = {sum}")
+    sample.truth.push(sample.truth[n - 1])
+  }
+
+  sample
+}
+
 fn run(title: Str, sample: Sample) {
   start = Clock.monotonic()
   report = infer(sample.model)
@@ -112,5 +129,6 @@ fn main() {
   run("one mistake", spreadsheet(count, count, count))
   run("five mistakes", spreadsheet(count, count, count / 5))
   run("all mistakes", spreadsheet(count, count, 1))
+  run("pairwise sums", pairwise_sums(count))
   run("simultaneous", simultaneous(count))
 }

@@ -107,3 +107,19 @@ test "formulas that are labeled by their lines get the same conflicts in another
   expect suspects(first).map(found => found.sorted())
     == suspects(second).map(found => found.sorted())
 }
+
+test "sums that are built in pairs don't lead a conflict through the whole model" {
+  var model = model_of(["total0: money", "fee: money", "t: time", "total40 < t"])
+  for n in 0..40 {
+    model.add_formula("row {n}", "total{n + 1} = ((total{n} + fee) + fee) + fee")
+  }
+
+  expect "{infer(model).conflicts[0]}" == """
+    these can't all hold:
+      - declaration of fee: `fee` is money
+      - declaration of t: `t` is time
+      - formula row 39: `fee` must match the other terms of its sum
+      * formula row 39: the sides of `total40 = ((total39 + fee) + fee) + fee` must match
+      * formula total40 < t: the sides of `total40 < t` must match
+    """
+}
