@@ -7,6 +7,7 @@
 part proofs/elimination
 
 import big { Integer, Nat }
+import ./ordering { nearest_first }
 import ./vector {
   Entry, Values, Vector, combine, common_divisor, divide, factor_at, is_sparse, mentions, total,
   unit, value_at,
@@ -107,7 +108,8 @@ pub fn eliminate(equations: [Vector], chosen: [Size], base_count: Size) -> Echel
 }
 
 pub fn eliminate_all(equations: [Vector], base_count: Size) -> Echelon {
-  eliminate(equations, List.filled_by(equations.size, at => at), base_count)
+  positions = List<Size>.filled_by(equations.size, position => position)
+  eliminate(equations, nearest_first(equations, positions, base_count), base_count)
 }
 
 pub fn Echelon.has_contradiction(self) -> Bool {

@@ -13,6 +13,7 @@ import ./form { Form }
 import ./guarantees { are_contradictory, is_at, is_right, is_solvable }
 import ./helpers { Scheme }
 import ./model { Model, ModelError, Source }
+import ./ordering { nearest_first }
 import ./report { Conflict, Place, Report, Signature }
 import ./verdicts {
   are_named, avoids, general_dimension, solve_variables, variable_indexes, verdicts,
@@ -71,7 +72,8 @@ fn eliminate_without(system: System, set_aside: [Source]) -> Echelon {
     positions[at] == at and (set_aside.has(origin.source) or chosen.has(at))
   }
 
-  eliminate(system.equations, chosen, system.base_count)
+  ordered = nearest_first(system.equations, chosen, system.base_count)
+  eliminate(system.equations, ordered, system.base_count)
 }
 
 // Whether the echelon solves for no base, and for none of the `open` variables.
