@@ -48,6 +48,17 @@ test "text can't exhaust the stack or the memory" {
   expect refusal("a{" + a".repeat(50_000)}") == "accepted"
 }
 
+test "small numbers can't be built up into a huge exponent as a dimension is read" {
+  dimension = each(
+    "((a^1e4000)^1e4000)^1e4000",
+    "a^(1e4000 * 1e4000)",
+    "a^(1/7^4000 + 1/3^7000)",
+    "a^(1/7^4000) * a^(1/3^7000)",
+  )
+
+  expect refusal("1 [{dimension}]").ends_with("a number has more than 5000 digits")
+}
+
 const tokens: List<Text> = [
   "a", "f(", "(", ")", "2", "0.5", "1[a]", "+", "-", "*", "/", "^", "<=", ",",
 ]
