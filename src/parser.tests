@@ -1,3 +1,5 @@
+import random
+
 fn refusal(text: Str) -> Text {
   _ = parse_expression(text) catch e { return "{e.column}: {e.message}" }
   "accepted"
@@ -57,6 +59,45 @@ test "small numbers can't be built up into a huge exponent as a dimension is rea
   )
 
   expect refusal("1 [{dimension}]").ends_with("a number has more than 5000 digits")
+}
+
+// Ways to make a dimension or an exponent from a smaller one, `?`, and a large number, `N`.
+const larger_dimensions: List<Text> = ["(?)^(N)", "? * a^(N)", "? / b^(N)", "1 / (?)"]
+const larger_exponents: List<Text> = ["(?) * N", "(?) / N", "? + 1/N", "N - (?)", "(?)^2"]
+
+fn grown(
+  edit rng: random.Rng,
+  start: Str,
+  ways: [Text],
+  part: fn(edit random.Rng) -> Text,
+) -> Text {
+  var text: Text = start
+  for _ in 0..rng.below(4) {
+    text = ways[rng.below(ways.size)].replace("?", text).replace("N", part(edit rng))
+  }
+
+  text
+}
+
+fn large_number(edit rng: random.Rng) -> Text { "{2 + rng.below(12)}^{1 + rng.below(3000)}" }
+
+test "a dimension that's read has no exponent over the limit, however it's written" (seed: u64) {
+  var rng = random.new(seed)
+  text = grown(edit rng, "a", larger_dimensions, (edit each) => {
+    grown(edit each, large_number(edit each), larger_exponents, large_number)
+  })
+
+  parsed = parse_dimension(text) catch e {
+    expect e.message == "a number has more than 5000 digits"
+    return
+  }
+
+  // The limit is counted in bits, and comes to 5,013 digits.
+  for power in parsed.powers {
+    for number in [power.exponent.numerator, power.exponent.denominator] {
+      expect number.magnitude.decimal().size <= 5013
+    }
+  }
 }
 
 const tokens: List<Text> = [
