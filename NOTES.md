@@ -29,4 +29,4 @@
 - A helper with the name of a built-in function takes its place. A parameter hides a variable of the same name.
 - Repeating a statement exactly is accepted.
 - Comparisons don't chain. Write `and(a < b, b < c)`.
-- Text may nest 256 deep, and a number in it or a power in a constant exponent may have about 5,000 digits, so that a short formula can't exhaust the stack or the memory as it's read. A tree that the caller builds has no such limits, but its memory grows with the square of its depth, to about 200 MB at 5,000 levels. So pass a very long sum as one list.
+- Text may nest 256 deep, and a number in it may have about 5,000 digits. So may each step in working out a constant exponent, or the exponents of a written dimension. That's so that a short formula can't exhaust the stack or the memory as it's read. A tree that the caller builds has no such limits, but its memory grows with the square of its depth, to about 200 MB at 5,000 levels. So pass a very long sum as one list.

@@ -28,12 +28,15 @@ pub fn constant_value(expression: Expression) -> Fraction? fails NumberError {
     :number(value) => value
     :sum(terms) => {
       var total = Fraction(0)
-      for term in terms { total = total.plus(try constant_value(term)) }
+      for term in terms { total = within_limit(total.plus(try constant_value(term))) }
       total
     }
     :product(factors) => {
       var total = Fraction(1)
-      for factor in factors { total = total.times(try constant_value(factor)) }
+      for factor in factors {
+        total = within_limit(total.times(try constant_value(factor)))
+      }
+
       total
     }
     :negate(inner) => (try constant_value(inner)).negated()
@@ -47,13 +50,23 @@ pub fn constant_value(expression: Expression) -> Fraction? fails NumberError {
   }
 }
 
+// Numbers that are each within the limit can add or multiply to far more, so each step is checked.
+pub fn within_limit(take value: Fraction) -> Fraction fails NumberError {
+  if bit_length(value) > max_bits { fail NumberError.too_large }
+  value
+}
+
+fn bit_length(value: Fraction) -> Int {
+  max(value.numerator.magnitude.bit_length(), value.denominator.magnitude.bit_length())
+}
+
 fn reciprocal(value: Fraction) -> Fraction fails NumberError {
   value.reciprocal() else fail NumberError.division_by_zero
 }
 
 pub fn whole_power(base: Fraction, exponent: big.Integer) -> Fraction fails NumberError {
   // The result has at least this many bits for each factor.
-  bits = max(base.numerator.magnitude.bit_length(), base.denominator.magnitude.bit_length()) - 1
+  bits = bit_length(base) - 1
   count = exponent.abs().to_int() else fail NumberError.too_large
   if count > max_bits / max(bits, 1) { fail NumberError.too_large }
   raised = Fraction.from_big(base.numerator.pow(count), base.denominator.pow(count))

@@ -3,7 +3,7 @@
 import big { Integer }
 import scan { ParseError, Scanner }
 import unicode
-import ./constant { NumberError, constant_value, whole_power }
+import ./constant { NumberError, constant_value, whole_power, within_limit }
 import ./dimension { Dimension, Power }
 import ./expression { Expression, Relation }
 import ./fraction { Fraction }
@@ -147,21 +147,40 @@ fn integer(text: Str, input: Scanner) -> Integer {
 fn dimension(edit input: Scanner) -> Dimension {
   _ = input.skip_to_token()
   start = input.offset()
-  as_dimension(product(edit input))
-    else fail input.error_at(start, "expected a dimension, such as length / time^2")
+  var exponents = Map<Text, Fraction>()
+  if not add_exponents(edit exponents, product(edit input), Fraction(1)) {
+    fail input.error_at(start, "expected a dimension, such as length / time^2")
+  }
+
+  Dimension.product(exponents.map((name, exponent) => Power { name, exponent }))
 }
 
-fn as_dimension(expression: Expression) -> Dimension? {
+// Adds the exponent of each base in `expression^scale`. Returns false if that isn't a dimension.
+// The scale is passed down, so that each power is worked out once, however many bases are under it.
+fn add_exponents(
+  edit exponents: Map<Text, Fraction>,
+  expression: Expression,
+  scale: Fraction,
+) -> Bool {
   match expression {
-    :variable(name) => Dimension.base(name)
-    :number(value) if value == Fraction(1) => Dimension.pure()
-    :product(factors) => {
-      var powers = List<Power>()
-      for each in factors { powers.extend((try as_dimension(each)).powers) }
-      Dimension.product(powers)
+    :variable(name) => {
+      edit exponent = exponents.get_or_insert(name, Fraction(0))
+      exponent = within_limit(exponent.plus(scale))
+      true
     }
-    :reciprocal(inner) => (try as_dimension(inner)).pow(Fraction(-1))
-    :power(base, exponent) => (try as_dimension(base)).pow(try constant_value(exponent))
-    else => none
+    :number(value) => value == Fraction(1)
+    :product(factors) => {
+      for each in factors {
+        if not add_exponents(edit exponents, each, scale) { return false }
+      }
+
+      true
+    }
+    :reciprocal(inner) => add_exponents(edit exponents, inner, scale.negated())
+    :power(base, exponent) => {
+      power = constant_value(exponent) else return false
+      add_exponents(edit exponents, base, within_limit(scale.times(power)))
+    }
+    else => false
   }
 }
