@@ -22,6 +22,11 @@ test "a formula prints as it was written" {
   expect "{parse_expression(text)}" == text
 }
 
+test "a run of minus signs prints no deeper than it was written" {
+  parsed = parse_expression("{"-".repeat(each(2, 130, 255))}a")
+  expect parse_expression("{parsed}") == parsed
+}
+
 test "a decimal is read exactly" {
   expect parse_expression("0.1") == :number(Fraction(1, 10))
   expect parse_expression(".5") == :number(Fraction(1, 2))
