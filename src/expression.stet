@@ -34,7 +34,7 @@ pub Expression is Shown {
       :quantity(value, dimension) => "{number_text(value)} [{dimension}]"
       :variable(name) => name
       :sum(terms) => sum_text(terms)
-      :negate(inner) => "-{inner.text_at(:power)}"
+      :negate(inner) => "-{inner.text_at(:sign)}"
       :product(factors) => product_text(factors)
       :reciprocal(inner) => "1 / {inner.text_at(:sign)}"
       :power(base, exponent) => "{base.text_at(:atom)}^{exponent.text_at(:sign)}"
