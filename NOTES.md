@@ -2,12 +2,15 @@
 
 ## Open questions
 - **What does a variable get when formulas contradict one another?** The spec doesn't say. Any formula of a contradiction could be the wrong one, so none of them is believed, even if it has the majority on its side. One slip in a tightly linked model can therefore leave many variables without a dimension until it's mended.
-- **Can a declaration be the mistake?** It's listed in a conflict that needs it, but it's taken as true, so a declared variable always keeps its dimension.
-- **Can a helper's definition be the mistake?** If a call doesn't fit, the call is blamed, and the helper's other calls are still believed. The conflict names the helper. A helper is set aside, with all its callers, only when a place in its own body is part of a contradiction.
+- **Can a declaration be the mistake?** It's listed in a conflict that needs it, but it's taken as true, so a declared variable always keeps its dimension. One wrong declaration can therefore get a conflict at each formula that uses it, with the formula as the suspect.
+- **Can a helper's definition be the mistake?** If a call doesn't fit, the call is blamed, and the helper's other calls are still believed. The conflict names the helper. So if `kinetic(m, v)` is written as `m * v`, a call that's compared with an energy gets a conflict, while `e2 = kinetic(m, v)` gives e2 the dimension of momentum. The alternative is to dispute every call of a helper that a conflict names. A helper is set aside, with all its callers, only when a place in its own body is part of a contradiction.
 - **What does it mean to leave out a place in a helper's body?** The helper's calls are still held to the signature of the whole body, so "minimal" and "would mend the model" take signatures as fixed. A user may notice that in two ways:
-  - If a body contradicts other formulas, and not just itself or the declarations, one slip there can get further conflicts at its calls.
-  - If a body ties two variables together, as `g + h` does, its calls are stated in terms of the one that would be asked for first. A bad call that involves only the other is traced through the body, and so the helper is set aside.
+  - If a body contradicts other formulas, and not just itself or the declarations, one slip there can get conflicts at its calls. Those name the helper, but may have only sound formulas as suspects. The alternative is to check no call of such a helper, which would hide real mistakes when the helper is right.
+  - If a body ties two variables together, as `g + h` does, its calls are stated in terms of the one that would be asked for first. A bad call that involves only the other is traced through the body, and so the helper is set aside. With `total(p) := p + fee + tip` and only tip declared, one bad call disputes all the others, which it wouldn't if fee were called wage.
 - **Does `price = 12` say that price is a pure number?** It's taken to, as `x + 1` does. A number with a dimension is written `12 [money]`.
+- **What is `1/3 [time]`?** A dimension belongs to the number just before it, so that's 1 / time. A third of a time unit is written `1 [time] / 3`.
+- **Should `power(p, n) := p^n` work when it's passed a constant?** It takes only pure numbers, so `power(side, 2)` makes side pure, or is a conflict. The alternative is to solve such a helper again for each call.
+- **Should a name in text take combining marks?** It doesn't, so `x̄` and many words in Hindi or Thai are syntax errors, and need a tree. Taking them means deciding whether two encodings of `é` are one variable.
 - **Are recursive helpers needed?** They're refused with an error, since formulas seldom have them.
 - **Which variables "still need a declaration"?** There's usually a choice. It's taken to mean a smallest set that would settle all the others.
 
@@ -29,4 +32,5 @@
 - A helper with the name of a built-in function takes its place. A parameter hides a variable of the same name.
 - Repeating a statement exactly is accepted.
 - Comparisons don't chain. Write `and(a < b, b < c)`.
-- Text may nest 256 deep, and a number in it may have about 5,000 digits. So may each step in working out a constant exponent, or the exponents of a written dimension. That's so that a short formula can't exhaust the stack or the memory as it's read. A tree that the caller builds has no such limits, but its memory grows with the square of its depth, to about 200 MB at 5,000 levels. So pass a very long sum as one list.
+- Text may nest 256 deep, and a number in it may have about 5,000 digits, so that a short formula can't exhaust the stack or the memory as it's read. The limit on digits also holds at each step in working out a constant exponent or a written dimension.
+- A tree that the caller builds may be as deep as the stack allows, but `infer`'s memory grows with the square of its depth, to about 200 MB at 5,000 levels. So pass a very long sum as one list.
