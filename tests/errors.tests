@@ -22,3 +22,12 @@ test "a number may have 5,000 digits, and no more" {
   expect refusal(["9".repeat(5000)]) == "accepted"
   expect refusal(["9".repeat(5001)]).contains("a number has more than 5000 digits")
 }
+
+test "a sum in a constant exponent is held to 5,000 digits at each step" {
+  // The second sum is too large only on its way to a value that would fit.
+  exponent =
+    each("1/(1e4000 + 1) + 1/(1e4000 + 3)", "1/(1e4000 + 1) + 1/(1e4000 + 3) - 1/(1e4000 + 3)")
+
+  expect refusal(["a: money", "x = a^({exponent})"])
+    == "formula x = a^({exponent}): a number has more than 5000 digits"
+}
