@@ -31,3 +31,9 @@ test "a sum in a constant exponent is held to 5,000 digits at each step" {
   expect refusal(["a: money", "x = a^({exponent})"])
     == "formula x = a^({exponent}): a number has more than 5000 digits"
 }
+
+test "a power in a constant exponent is held to 5,000 digits" {
+  // These have 4,772 digits and 7,634.
+  expect refusal(["x = a^(3^10000)"]) == "accepted"
+  expect refusal([each("x = a^(3^16000)", "x = a^(3^-16000)")]).ends_with("more than 5000 digits")
+}
