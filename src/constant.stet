@@ -44,7 +44,7 @@ pub fn constant_value(expression: Expression) -> Fraction? fails NumberError {
     :power(base, exponent) => {
       count = try constant_value(exponent)
       if not count.is_whole() { return none }
-      whole_power(try constant_value(base), count.numerator)
+      within_limit(whole_power(try constant_value(base), count.numerator))
     }
     :quantity(_, _) | :variable(_) | :compare(_, _, _) | :call(_, _) => none
   }
