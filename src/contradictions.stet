@@ -1,7 +1,7 @@
 // Finds which equations contradict one another, from the dependencies that elimination leaves.
 //
-// The first `trusted_count` equations are the declarations. They're independent of each other and
-// were eliminated first, so every dependency has some other equation. They're never blamed.
+// The `trusted` equations are taken as true, and never blamed. They have to be able to hold
+// together, and to have been eliminated first.
 
 import graph { UnionFind }
 import ./elimination { Row }
@@ -14,18 +14,19 @@ import ./vector { Entry, Vector, combine, factor_at }
 // fundamental circuits joins them. The dependencies are such circuits, if each contradiction is
 // taken to include one more element, the equation 0 = 1. So the answer is whatever is joined to
 // that.
-pub fn disputed_equations(dependencies: [Row], trusted_count: Size) -> Set<Size> {
+pub fn disputed_equations(dependencies: [Row], trusted: Set<Size>) -> Set<Size> {
   var groups = UnionFind.new()
   falsehood = 0
   for row in dependencies {
-    members = untrusted(row, trusted_count)
-    anchor = if is_contradiction(row) { falsehood } else { members[0].index + 1 }
+    members = untrusted(row, trusted)
+    first = members.first() else continue
+    anchor = if is_contradiction(row) { falsehood } else { first.index + 1 }
     for member in members { _ = groups.union(anchor, member.index + 1) }
   }
 
   var disputed = Set<Size>()
   for row in dependencies {
-    for member in untrusted(row, trusted_count) {
+    for member in untrusted(row, trusted) {
       if groups.find(member.index + 1) == groups.find(falsehood) { disputed.add(member.index) }
     }
   }
@@ -39,7 +40,7 @@ pub data Contradiction { weights: Vector, suspects: List<Size> }
 // Returns minimal contradictions, aiming at one for each mistake. It takes the shortest, removes
 // one of its suspects so that the same mistake isn't reported again, and repeats until none is
 // left.
-pub fn isolate(dependencies: [Row], trusted_count: Size) -> List<Contradiction> {
+pub fn isolate(dependencies: [Row], trusted: Set<Size>) -> List<Contradiction> {
   claim if result.is_empty() { dependencies.all(row => row.terms.is_empty()) }
 
   var rows = copy dependencies, found = List<Contradiction>()
@@ -48,9 +49,9 @@ pub fn isolate(dependencies: [Row], trusted_count: Size) -> List<Contradiction> 
     decreases rows.size
 
     row = rows.remove(at)
-    removals = untrusted(row, trusted_count).map(weight => removal(weight, row, rows))
+    removals = untrusted(row, trusted).map(weight => removal(weight, row, rows))
     best = removals.min_by(each => (each.added_contradictions, each.rows_changed))
-      else panic("the declarations alone are independent")
+      else panic("the trusted equations can all hold")
 
     suspects = removals.filter(each => each.added_contradictions == best.added_contradictions)
 
@@ -71,8 +72,8 @@ pub fn isolate(dependencies: [Row], trusted_count: Size) -> List<Contradiction> 
 
 fn is_contradiction(row: Row) -> Bool { not row.terms.is_empty() }
 
-fn untrusted(row: Row, trusted_count: Size) -> [Entry] {
-  row.weights[row.weights.partition_point(weight => weight.index < trusted_count)..]
+fn untrusted(row: Row, trusted: Set<Size>) -> List<Entry> {
+  row.weights.filter(weight => not trusted.has(weight.index))
 }
 
 fn shortest_contradiction(rows: [Row]) -> Size? {

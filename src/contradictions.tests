@@ -45,43 +45,61 @@ fn random_equations(seed: u64) -> List<Equation> {
   equations
 }
 
-fn dependencies_of(equations: [Equation]) -> List<Row> {
-  eliminate(equations.map(row => sparse(row)), positions(equations.size), 2).dependencies
+// Trusts the declaration, and often a few more equations that can hold with it. Those may repeat
+// what it says.
+fn random_trusted(equations: [Equation], seed: u64) -> Int {
+  var rng = random.new(seed +% 1), mask = 1
+  for _ in 0..rng.below(4) {
+    more = mask | (1 << rng.below(equations.size))
+    if is_solvable(equations, more) { mask = more }
+  }
+
+  mask
+}
+
+fn dependencies_of(equations: [Equation], trusted: Int) -> List<Row> {
+  order = positions(equations.size).sorted_by(at => not members(trusted).has(at))
+  eliminate(equations.map(row => sparse(row)), order, 2).dependencies
 }
 
 test "the disputed equations are those of all the minimal contradictions" (seed: u64) {
   equations = random_equations(seed)
+  trusted = each(1, random_trusted(equations, seed))
   solvable = List.filled_by(1 << equations.size, mask => is_solvable(equations, mask))
   var expected = Set<Size>()
-  for mask in 1..solvable.size by 2 {
-    blamed = members(without(mask, 0))
+  for mask in 0..solvable.size {
+    if (mask & trusted) != trusted { continue }
+    blamed = members(mask & ~trusted)
     if not solvable[mask] and blamed.all(at => solvable[without(mask, at)]) {
       expected.extend(blamed)
     }
   }
 
-  expect disputed_equations(dependencies_of(equations), 1) == expected
+  expect disputed_equations(dependencies_of(equations, trusted), Set.of(members(trusted)))
+    == expected
 }
 
 test "each contradiction is real and minimal, and none is outside them all" (seed: u64) {
   equations = random_equations(seed)
+  trusted = each(1, random_trusted(equations, seed))
   var outside = (1 << equations.size) - 1
-  for contradiction in isolate(dependencies_of(equations), 1) {
+  for contradiction in isolate(dependencies_of(equations, trusted), Set.of(members(trusted))) {
     mask = contradiction.weights.sum(weight => 1 << weight.index)
     expect not is_solvable(equations, mask)
     expect members(mask).all(at => is_solvable(equations, without(mask, at)))
     for suspect in contradiction.suspects { outside = without(outside, suspect) }
   }
 
-  expect is_solvable(equations, outside)
+  expect is_solvable(equations, outside) and (outside & trusted) == trusted
 }
 
 test "if one removal would mend everything, the suspects are all such removals" (seed: u64) {
   equations = random_equations(seed)
+  trusted = each(1, random_trusted(equations, seed))
   everything = (1 << equations.size) - 1
-  found = isolate(dependencies_of(equations), 1)
+  found = isolate(dependencies_of(equations, trusted), Set.of(members(trusted)))
   cures =
-    members(without(everything, 0)).filter(at => is_solvable(equations, without(everything, at)))
+    members(everything & ~trusted).filter(at => is_solvable(equations, without(everything, at)))
   if is_solvable(equations, everything) {
     expect found.is_empty()
   } else if not cures.is_empty() {

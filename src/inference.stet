@@ -27,8 +27,9 @@ pub fn infer(model: Model) -> Report fails ModelError {
   free = Set.of(variables_to_ask_for(system, echelon))
   needs_declaration = free.map(index => system.names[index]).sorted()
   prove leaves_free(system, echelon, needs_declaration)
-  contradictions = isolate(echelon.dependencies, system.declaration_count)
-  set_aside = disputed_sources(system, echelon).keys().sorted_by(source => "{source}")
+  trusted = Set.of(List<Size>.filled_by(system.declaration_count, position => position))
+  contradictions = isolate(echelon.dependencies, trusted)
+  set_aside = disputed_sources(system, echelon, trusted).keys().sorted_by(source => "{source}")
   if not set_aside.is_empty() { echelon = eliminate_without(system, set_aside) }
   if echelon.has_contradiction() {
     panic("every contradiction involves a statement that was set aside")
@@ -95,8 +96,8 @@ fn variables_to_ask_for(system: System, echelon: Echelon) -> List<Size> {
   free.filter(index => mended.is_free(index))
 }
 
-fn disputed_sources(system: System, echelon: Echelon) -> Set<Source> {
-  disputed = disputed_equations(echelon.dependencies, system.declaration_count)
+fn disputed_sources(system: System, echelon: Echelon, trusted: Set<Size>) -> Set<Source> {
+  disputed = disputed_equations(echelon.dependencies, trusted)
   var sources = Set.of(disputed.map(position => system.origins[position].source))
   for (caller, helper) in system.calls {
     if sources.has(:helper(helper)) { sources.add(caller) }
