@@ -1,11 +1,5 @@
 import dimensions { Report, infer }
-import ./models { model_of, report_of, verdict_of }
-
-fn suspects(report: Report) -> List<List<Text>> {
-  report.conflicts.map(conflict => {
-    conflict.places.filter(place => place.is_suspect).map(place => "{place.expression}")
-  })
-}
+import ./models { model_of, report_of, suspects, verdict_of }
 
 test "a conflict lists just the places that it needs, and spares the rest of the model" {
   var model = model_of(["d: length", "t: time", "m: mass"])

@@ -25,3 +25,10 @@ pub fn model_of(lines: [Str]) -> Model {
 pub fn report_of(lines: [Str]) -> Report { infer(model_of(lines)) }
 
 pub fn verdict_of(variable: Str, lines: [Str]) -> Text { "{report_of(lines).variables[variable]}" }
+
+// The expressions at each conflict's suspects.
+pub fn suspects(report: Report) -> List<List<Text>> {
+  report.conflicts.map(conflict => {
+    conflict.places.filter(place => place.is_suspect).map(place => "{place.expression}")
+  })
+}
