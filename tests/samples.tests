@@ -85,15 +85,18 @@ fn random_builtin_call(edit rng: Rng, parts: [Expression]) -> Expression {
   :call(name, parts[..count])
 }
 
+fn declaration(name: Str, dimension: Dimension) -> Statement {
+  Statement {
+    source: :declaration(name),
+    tree: :compare(:equal, :variable(name), :quantity(Fraction(1), dimension)),
+  }
+}
+
 pub fn random_statements(seed: u64) -> List<Statement> {
   var rng = random.new(seed), statements = List<Statement>()
   for name in variables {
     if rng.below(3) > 0 { continue }
-    declared = Expression.quantity(Fraction(1), random_dimension(edit rng))
-    statements.push(Statement {
-      source: :declaration(name),
-      tree: :compare(:equal, :variable(name), declared),
-    })
+    statements.push(declaration(name, random_dimension(edit rng)))
   }
 
   var helper_sizes = List<Size>()
@@ -119,6 +122,49 @@ pub fn random_statements(seed: u64) -> List<Statement> {
   }
 
   statements
+}
+
+// A name, or a call of one of the helpers on a name.
+fn random_term(edit rng: Rng, names: [Text], helper_count: Size) -> Expression {
+  name = Expression.variable(pick(edit rng, names))
+  if helper_count == 0 or rng.below(2) == 0 { return name }
+  :call("f{rng.below(helper_count)}", [name])
+}
+
+// A model whose helpers tie its variables together, and call one another. It has few dimensions and
+// short formulas, so that its places often agree.
+pub fn binding_statements(seed: u64) -> List<Statement> {
+  var rng = random.new(seed)
+  var statements: List<Statement> =
+    [declaration("a", Dimension.base("length")), declaration("b", Dimension.base("time"))]
+
+  helper_count = 1 + rng.below(4)
+  p = Expression.variable("p")
+  for n in 0..helper_count {
+    left = random_term(edit rng, variables, n)
+    right = random_term(edit rng, variables + ["p"], n)
+    body: Expression = match rng.below(5) {
+      0 => :sum([p, left, right])
+      1 | 2 => :product([p, :sum([left, right])])
+      3 => :sum([p, left])
+      else => :product([p, left])
+    }
+
+    statements.push(Statement { source: :helper("f{n}"), parameters: ["p"], tree: body })
+  }
+
+  for n in 0..1 + rng.below(3) {
+    left = Expression.variable(pick(edit rng, variables))
+    right = random_term(edit rng, variables, helper_count)
+    statements.push(Statement { source: :formula("{n}"), tree: :compare(:equal, left, right) })
+  }
+
+  statements
+}
+
+// A test that calls this is run on a model of each kind.
+pub fn statements_of_each_kind(seed: u64) -> List<Statement> {
+  if each(false, true) { binding_statements(seed) } else { random_statements(seed) }
 }
 
 pub fn calls_broken_helper(statements: [Statement]) -> Bool {
