@@ -1,6 +1,6 @@
 // Which of a helper and its callers gets the blame for a contradiction.
 
-import dimensions { Report }
+import dimensions { Report, Source }
 import ./models { report_of }
 
 // A signature is stated in terms of whichever variable comes first by name, so each model is also
@@ -99,4 +99,65 @@ test "a contradiction that needs a call of a binding helper puts no helper in do
 
   expect report.set_aside == [:formula("rate = total(bill)")]
   expect verdicts(report, ["rate", fee, "next"]) == "1, money, money"
+}
+
+// The statements that work out fee and tip, to go with a definition of total.
+const derived: List<Text> = ["pay: money / time", "fee = 2 * pay", "tip = bill / 10"]
+
+fn derived_report(fee: Str, lines: [Str]) -> Report {
+  report_with(fee, derived.map(line => line[..]) + lines)
+}
+
+test "a slip in a helper that contradicts only formulas makes its places suspects" {
+  fee = each("fee", "wage")
+  report = derived_report(fee, ["total(p) := p + fee + tip", "lunch = total(bill)"])
+  expect report.conflicts.size == 1
+  expect report.conflicts[0].places.map(place => "{place}").sorted()
+    == [
+      "declaration of bill: `bill` is money",
+      "declaration of pay: `pay` is money / time",
+      "formula {fee} = 2 * pay: the sides of `{fee} = 2 * pay` must match",
+      "formula tip = bill / 10: the sides of `tip = bill / 10` must match",
+      "helper total: `{fee}` must match the other terms of its sum",
+      "helper total: `tip` must match the other terms of its sum",
+    ].sorted()
+
+  expect report.conflicts[0].places.count(place => place.is_suspect) == 4
+  expect Set.of(report.set_aside) == Set<Source>.of([
+    :formula("{fee} = 2 * pay"),
+    :formula("lunch = total(bill)"),
+    :formula("tip = bill / 10"),
+    :helper("total"),
+  ])
+
+  expect verdicts(report, [fee, "tip", "lunch"]) == "disputed, disputed, disputed"
+  expect report.needs_declaration.is_empty()
+}
+
+test "a bad call of a helper in doubt shows up once the helper is mended" {
+  fee = each("fee", "wage")
+  (slip, mended) = ("total(p) := p + fee + tip", "total(p) := p + fee * hours + tip")
+  (lunch, wait) = ("lunch = total(bill)", "wait = total(hours)")
+  expect derived_report(fee, [slip, lunch, wait]).conflicts
+    == derived_report(fee, [slip, lunch]).conflicts
+
+  report = derived_report(fee, [mended, lunch, wait])
+  expect suspects_in(report) == [["hours in formula wait = total(hours)"]]
+  expect not report.set_aside.has(:helper("total"))
+}
+
+test "a call of a helper that isn't binding can put another helper in doubt" {
+  report = report_with("fee", [
+    "hourly(r) := r / hours",
+    "grow(p) := p * (1 + rate)",
+    "rate = hourly(0.05)",
+    "next = grow(bill)",
+  ])
+
+  expect report.conflicts.size == 1 and suspects_in(report)[0].has("rate in helper grow")
+  expect report.set_aside
+    == [:formula("next = grow(bill)"), :formula("rate = hourly(0.05)"), :helper("grow")]
+
+  expect verdicts(report, ["rate", "next"]) == "disputed, disputed"
+  expect "{report.signatures["hourly"]}" == "('r) -> 'r / time"
 }
