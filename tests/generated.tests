@@ -12,14 +12,14 @@ import ./samples {
 }
 
 test "there's a conflict exactly when the model has no solution" (seed: u64) {
-  statements = random_statements(seed)
+  statements = statements_of_each_kind(seed)
   report = infer(model_from(statements))
   expect report.conflicts.is_empty() == check(statements).is_solvable
   expect report.conflicts.is_empty() == report.set_aside.is_empty()
 }
 
 test "a conflict's places are contradictory without the rest of the model" (seed: u64) {
-  statements = random_statements(seed)
+  statements = statements_of_each_kind(seed)
   for conflict in infer(model_from(statements)).conflicts {
     sources =
       conflict.places.map(place => place.source) + conflict.helpers.map(name => Source.helper(name))
@@ -40,7 +40,7 @@ test "no conflict takes for granted a helper that has to be mended" (seed: u64) 
 }
 
 test "a sound model's variable is known exactly when it has one possible dimension" (seed: u64) {
-  statements = random_statements(seed)
+  statements = statements_of_each_kind(seed)
   checker = check(statements)
   if not checker.is_solvable { return }
   report = infer(model_from(statements))
@@ -53,7 +53,7 @@ test "a sound model's variable is known exactly when it has one possible dimensi
 }
 
 test "every verdict is what the statements that weren't set aside imply" (seed: u64) {
-  statements = random_statements(seed)
+  statements = statements_of_each_kind(seed)
   report = infer(model_from(statements))
   whole = check(statements)
   believed = check(statements, ignoring: report.set_aside)
@@ -77,7 +77,7 @@ test "every verdict is what the statements that weren't set aside imply" (seed: 
 }
 
 test "every signature allows just the calls that the helper's body does" (seed: u64) {
-  statements = random_statements(seed)
+  statements = statements_of_each_kind(seed)
   report = infer(model_from(statements))
   believed = check(statements, ignoring: report.set_aside)
   var names = List<Text>()
@@ -96,8 +96,8 @@ test "every signature allows just the calls that the helper's body does" (seed: 
 }
 
 // The statements that are left if those in the mask are deleted. Returns none if that would delete
-// a declaration, or a helper that's still called.
-fn after_deleting(statements: [Statement], mask: Int) -> List<Statement>? {
+// a declaration, a helper that's taken as true, or a helper that's still called.
+fn after_deleting(statements: [Statement], mask: Int, set_aside: [Source]) -> List<Statement>? {
   var kept = List<Statement>(), deleted = List<Source>()
   for at, statement in statements {
     if ((mask >> at) & 1) == 1 { deleted.push(statement.source) } else { kept.push(statement) }
@@ -105,6 +105,7 @@ fn after_deleting(statements: [Statement], mask: Int) -> List<Statement>? {
 
   for source in deleted {
     if source is :declaration(_) { return none }
+    if source is :helper(_) and not set_aside.has(source) { return none }
     if source is :helper(name) and kept.any(each => calls(each.tree, name)) { return none }
   }
 
@@ -112,13 +113,14 @@ fn after_deleting(statements: [Statement], mask: Int) -> List<Statement>? {
 }
 
 test "a known dimension holds whichever formulas turn out to be the wrong ones" (seed: u64) {
-  statements = random_statements(seed)
+  statements = statements_of_each_kind(seed)
   report = infer(model_from(statements))
   var repairs = List<Int>()
   for mask in 0..1 << statements.size {
     // Only repairs that delete no more than they have to.
     if repairs.any(smaller => (mask & smaller) == smaller) { continue }
-    checker = check(after_deleting(statements, mask) else continue)
+    kept = after_deleting(statements, mask, report.set_aside) else continue
+    checker = check(kept, unchecked: report.set_aside)
     if not checker.is_solvable { continue }
     repairs.push(mask)
     for name in variables {
@@ -133,7 +135,7 @@ test "a known dimension holds whichever formulas turn out to be the wrong ones" 
 test "any declarations of the variables that are asked for settle the rest, as foretold" (
   seed: u64,
 ) {
-  var model = model_from(random_statements(seed)), rng = random.new(seed +% 1)
+  var model = model_from(statements_of_each_kind(seed)), rng = random.new(seed +% 1)
   report = infer(model)
   if not report.conflicts.is_empty() { return }
   var chosen = Map<Text, Dimension>()
@@ -162,7 +164,7 @@ test "any declarations of the variables that are asked for settle the rest, as f
 }
 
 test "the order of the statements changes nothing" (seed: u64) {
-  var statements = random_statements(seed), rng = random.new(seed +% 1)
+  var statements = statements_of_each_kind(seed), rng = random.new(seed +% 1)
   report = infer(model_from(statements))
   rng.shuffle(edit statements)
   shuffled = infer(model_from(statements))
@@ -180,7 +182,7 @@ fn relabeled(take statements: List<Statement>, edit rng: random.Rng) -> List<Sta
 }
 
 test "other labels give the same dimensions and signatures" (seed: u64) {
-  statements = random_statements(seed)
+  statements = statements_of_each_kind(seed)
   var rng = random.new(seed +% 1)
   report = infer(model_from(statements))
   other = infer(model_from(relabeled(statements, edit rng)))

@@ -1,26 +1,42 @@
 // Checks the conflicts that `infer` reports against the plain checker's list of a model's places.
 
 import dimensions { Expression, Report, Source, infer }
-import ./plain { Checker, Requirement, Statement, calls, can_all_hold, check, requirements_of }
-import ./samples { calls_broken_helper, model_from, random_statements }
+import ./plain { Requirement, Statement, can_all_hold, check, requirements_of }
+import ./plain_blame { plain_blame }
+import ./samples { binding_statements, calls_broken_helper, model_from, random_statements }
 
+// The requirements leave out the calls of helpers that are set aside.
 data Case { statements: List<Statement>, requirements: List<Requirement>, report: Report }
 
 // Returns the first model from this seed on that has a contradiction.
-fn contradictory_case(seed: u64) -> Case {
+fn first_case(seed: u64, draw: fn(u64) -> List<Statement>) -> Case {
   var next = seed
   loop {
-    statements = random_statements(next)
+    statements = draw(next)
     next = next +% 1
-    requirements = requirements_of(statements)
+    report = infer(model_from(statements))
+    requirements = requirements_of(statements, unchecked: report.set_aside)
     expect can_all_hold(requirements) == check(statements).is_solvable
-    if not can_all_hold(requirements) {
-      return Case { statements, requirements, report: infer(model_from(statements)) }
-    }
+    if not can_all_hold(requirements) { return Case { statements, requirements, report } }
   }
 }
 
-fn is_declared(requirement: Requirement) -> Bool { requirement.source is :declaration(_) }
+// A test that calls this is run on a model of each kind.
+fn contradictory_case(seed: u64) -> Case {
+  if each(false, true) {
+    first_case(seed, binding_statements)
+  } else {
+    first_case(seed, random_statements)
+  }
+}
+
+fn Case.takes_as_true(self, source: Source) -> Bool {
+  match source {
+    :declaration(_) => true
+    :helper(_) => not @report.set_aside.has(source)
+    :formula(_) => false
+  }
+}
 
 fn without(requirements: [Requirement], left_out: Requirement) -> List<Requirement> {
   requirements.filter(each => each != left_out)
@@ -37,18 +53,18 @@ test "a conflict's places can't all hold, but all except any one of them can" (s
   }
 }
 
-test "leaving out the suspects leaves no contradiction, and spares the declarations" (seed: u64) {
+test "leaving out the suspects leaves no contradiction, and spares what's true" (seed: u64) {
   case = contradictory_case(seed)
   expect case.report.conflicts.all(conflict => conflict.places.any(place => place.is_suspect))
   suspects = case.report.conflicts.flat_map(each => each.places.filter(place => place.is_suspect))
-  expect suspects.all(place => place.source is not :declaration(_))
+  expect suspects.all(place => not case.takes_as_true(place.source))
   expect can_all_hold(case.requirements.filter(each => not suspects.any(it => each.is_at(it))))
 }
 
 test "if leaving out one place would mend the model, the suspects are all such places" (seed: u64) {
   case = contradictory_case(seed)
   cures = case.requirements.filter(each => {
-    not is_declared(each) and can_all_hold(without(case.requirements, each))
+    not case.takes_as_true(each.source) and can_all_hold(without(case.requirements, each))
   })
 
   if cures.is_empty() {
@@ -74,63 +90,41 @@ test "a place shows the expression that its path leads to" (seed: u64) {
   }
 }
 
-// Tries each way to go on from `believed` with some of the `rest`, and notes each statement that
-// has a place which contradicts one of those ways.
-fn blame(edit blamed: Set<Source>, believed: Checker, all: [Requirement], rest: [Requirement]) {
-  for each in all {
-    var trial = copy believed
-    _ = trial.equate(each.product, Map())
-    if not trial.is_solvable { blamed.add(each.source) }
-  }
-
-  for at, each in rest {
-    var longer = copy believed
-    if longer.equate(each.product, Map()) and longer.is_solvable {
-      blame(edit blamed, longer, all, rest[at + 1..])
-    }
+test "no conflict rests on the signature of a helper that's set aside" (seed: u64) {
+  report = contradictory_case(seed).report
+  for name in report.conflicts.flat_map(conflict => conflict.helpers) {
+    expect not report.set_aside.has(:helper(name))
   }
 }
 
-// A place can only be in a minimal contradiction if the others confirm it or deny it.
-fn is_linked(requirement: Requirement, requirements: [Requirement]) -> Bool {
-  var others = check([])
-  for each in without(requirements, requirement) { _ = others.equate(each.product, Map()) }
-  others.simplify(requirement.product).all((name, _) => name.starts_with("~"))
-}
-
-// The search doubles with each linked place, so a few of the models are too large for it.
-const most_linked_places = 9
-
-test "what's set aside is each statement in a minimal contradiction, and its callers" (seed: u64) {
+test "what's set aside is each statement that a contradiction counts against, and its callers" (
+  seed: u64,
+) {
   case = contradictory_case(seed)
-  linked = case.requirements.filter(each => {
-    not is_declared(each) and is_linked(each, case.requirements)
-  })
-
-  if linked.size > most_linked_places { return }
-  var blamed = Set<Source>()
-  declarations = check(case.statements.filter(each => each.source is :declaration(_)))
-  blame(edit blamed, declarations, linked, linked)
-
-  // A sample's helpers come before their callers.
-  for statement in case.statements {
-    if blamed.any(source => source is :helper(name) and calls(statement.tree, name)) {
-      blamed.add(statement.source)
-    }
-  }
-
-  expect case.report.set_aside == blamed.keys().sorted_by(source => "{source}")
+  expected = plain_blame(case.statements) else return
+  expect case.report.set_aside == expected.set_aside
 }
 
 test "the contradictory models cover long conflicts, several at once, and helpers" {
-  cases = List.filled_by(200, n => contradictory_case(u64(n * 1000)))
+  cases = List.filled_by(200, n => first_case(u64(n * 1000), random_statements))
   conflicts = cases.flat_map(case => case.report.conflicts)
   expect cases.count(case => case.report.conflicts.size > 2) > 5
   expect conflicts.count(conflict => conflict.places.size > 4) > 20
   expect conflicts.count(conflict => not conflict.helpers.is_empty()) > 10
   expect conflicts.count(each => each.places.any(place => place.source is :helper(_))) > 10
   expect cases.count(case => calls_broken_helper(case.statements)) > 5
+  expect cases.count(case => plain_blame(case.statements) is not none) > 150
+}
+
+test "the models of binding helpers cover doubts, bad calls and helpers that are taken as true" {
+  cases = List.filled_by(200, n => first_case(u64(n * 1000), binding_statements))
+  blames = cases.filter_map(case => plain_blame(case.statements))
+  expect blames.size > 150
+  expect blames.count(blame => not blame.in_doubt.is_empty()) > 20
+  expect blames.count(blame => not blame.making_bad_calls.is_empty()) > 10
+  expect blames.count(blame => blame.cleared.size > 1) > 20
   expect cases.count(case => {
-    case.requirements.count(each => is_linked(each, case.requirements)) <= most_linked_places
-  }) > 150
+    places = case.report.conflicts.flat_map(conflict => conflict.places)
+    places.any(place => place.source is :helper(_) and case.takes_as_true(place.source))
+  }) > 10
 }

@@ -102,6 +102,9 @@ pub type Checker {
   uses_signatures: Bool = false,
   requirements: List<Requirement> = [],
 
+  // The helpers whose calls require nothing.
+  unchecked: List<Source> = [],
+
   // If there are any, the statements' other places require nothing.
   only: List<Place> = [],
 
@@ -114,8 +117,13 @@ pub type Checker {
   pub is_solvable: Bool = true,
 }
 
-pub fn check(statements: [Statement], only: [Place] = [], ignoring: [Source] = []) -> Checker {
-  var checker = Checker { statements, only }
+pub fn check(
+  statements: [Statement],
+  only: [Place] = [],
+  ignoring: [Source] = [],
+  unchecked: [Source] = [],
+) -> Checker {
+  var checker = Checker { statements, only, unchecked }
   for statement in statements {
     if not ignoring.has(statement.source) { checker.add(statement) }
   }
@@ -124,9 +132,9 @@ pub fn check(statements: [Statement], only: [Place] = [], ignoring: [Source] = [
   checker
 }
 
-// Lists every place of a model.
-pub fn requirements_of(statements: [Statement]) -> List<Requirement> {
-  var checker = Checker { statements, uses_signatures: true }
+// Lists every place of a model, apart from the calls of the `unchecked` helpers.
+pub fn requirements_of(statements: [Statement], unchecked: [Source]) -> List<Requirement> {
+  var checker = Checker { statements, uses_signatures: true, unchecked }
   for statement in statements { checker.add(statement) }
   checker.requirements
 }
@@ -143,6 +151,14 @@ pub fn is_broken(helper: Statement, statements: [Statement]) -> Bool {
   }
 
   not alone.is_solvable
+}
+
+// Whether a helper's body, with the helpers that it calls, requires something of the model's
+// variables. One that contradicts itself allows them nothing.
+pub fn is_binding(helper: Statement, statements: [Statement]) -> Bool {
+  var alone = Checker { statements }
+  alone.add(helper)
+  not alone.is_solvable or alone.solved.any(((name, _)) => alone.variables.has(name))
 }
 
 pub fn calls(tree: Expression, function: Str) -> Bool {
@@ -279,6 +295,7 @@ fn Checker.measure(
       helper = @statements.first_where(each => each.source == :helper(name))
         else return @call_builtin(name, trees, parts, spot)
 
+      if @unchecked.has(helper.source) { return @unknown() }
       if @uses_signatures { return @call_by_signature(name, helper, parts, spot) }
       var passed = Map<Text, Exponents>()
       for at, parameter in helper.parameters { passed[parameter] = parts[at] }
@@ -294,8 +311,6 @@ fn Checker.call_by_signature(
   parts: [Exponents],
   spot: Spot,
 ) -> Exponents {
-  // There's no telling what it will take or return, once it's mended.
-  if is_broken(helper, @statements) { return @unknown() }
   signature = Checker { statements: @statements, uses_signatures: true }.signature(helper)
   for at, needed in signature.parameters {
     if needed == symbol("'{at}") { continue }

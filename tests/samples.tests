@@ -135,8 +135,10 @@ fn random_term(edit rng: Rng, names: [Text], helper_count: Size) -> Expression {
 // short formulas, so that its places often agree.
 pub fn binding_statements(seed: u64) -> List<Statement> {
   var rng = random.new(seed)
-  var statements: List<Statement> =
-    [declaration("a", Dimension.base("length")), declaration("b", Dimension.base("time"))]
+  var statements: List<Statement> = [
+    declaration("a", Dimension.base("length")),
+    declaration("b", Dimension.base("time")),
+  ]
 
   helper_count = 1 + rng.below(4)
   p = Expression.variable("p")
