@@ -4,7 +4,6 @@
 import ./builtins { Behavior, builtin }
 import ./constant { constant_value }
 import ./dimension { Dimension }
-import ./elimination { eliminate_all }
 import ./expression { Expression }
 import ./form { Form }
 import ./fraction { Fraction }
@@ -27,12 +26,16 @@ pub type Rule =
 // Where an equation came from. The path leads from the top of the statement's tree.
 pub data Origin { source: Source, path: List<Size>, rule: Rule }
 
+// Whether the equation holds a call of one of these helpers to its scheme.
+pub fn Origin.is_call_of(self, helpers: Set<Text>) -> Bool {
+  @rule is :fits_helper(name) | :returned_by_helper(name) and helpers.has(name)
+}
+
 // The equations' indexes are the bases, then the variables, then unknowns for parts of expressions.
 // The declarations' equations come first.
 pub type System {
   pub readonly names: List<Text>,
   pub readonly base_count: Size,
-  pub readonly declaration_count: Size,
   pub readonly equations: List<Vector> = [],
   pub readonly origins: List<Origin> = [],
   pub readonly schemes: Map<Text, Scheme> = Map(),
@@ -41,13 +44,9 @@ pub type System {
   // call of it.
   pub readonly calls: List<(Source, Text)> = [],
 
-  // What the calls of broken helpers would require, by their schemes. These have no places and are
-  // never held against anyone. They only show which variables not to ask for.
-  pub readonly guesses: List<Vector> = [],
-
-  // The helpers whose bodies contradict themselves or the declarations, and the helpers that call
-  // those. Their schemes are just one reading of bodies that have to change.
-  broken_helpers: Set<Text> = Set(),
+  // The helpers whose bodies, with the helpers that they call, require something of the model's
+  // variables or contradict themselves.
+  pub readonly binding_helpers: Set<Text> = Set(),
 
   // The parameters of the helper whose body is being walked.
   parameter_indexes: Map<Text, Size> = Map(),
@@ -56,7 +55,6 @@ pub type System {
   next_index: Size,
 }
   claim @origins.size == @equations.size and every equation in @equations { is_sparse(equation) }
-  claim every guess in @guesses { is_sparse(guess) }
 
   // The bases are in order of name, and no two variables share one.
   claim @base_count <= @names.size
@@ -70,7 +68,6 @@ pub fn System.of_model(model: Model) -> System fails ModelError {
   var system = System {
     names: model.bases + variables,
     base_count: model.bases.size,
-    declaration_count: model.declarations.size,
     base_indexes: numbered(model.bases, 0),
     variable_indexes: numbered(variables, model.bases.size),
     next_index: model.bases.size + variables.size,
@@ -125,7 +122,7 @@ fn numbered(names: [Text], first: Size) -> Map<Text, Size> {
 // The body's equations stay in the system, since they may also say something about the model's
 // variables, or contradict one another.
 fn System.add_helper(edit self, name: Str, helper: Helper) {
-  (first_equation, first_guess, first_call) = (@equations.size, @guesses.size, @calls.size)
+  (first_equation, first_call) = (@equations.size, @calls.size)
   first_parameter = @next_index
   count = helper.parameters.size
   @parameter_indexes = numbered(helper.parameters, first_parameter)
@@ -133,13 +130,11 @@ fn System.add_helper(edit self, name: Str, helper: Helper) {
   returned = @fresh_unknown()
   body = @walk(helper.body, Position { source: :helper(name) })
   @parameter_indexes.clear()
-  required = @equations[first_equation..]
-  equations = required + @guesses[first_guess..] + [returned.equation_with(body)]
+  equations = @equations[first_equation..] + [returned.equation_with(body)]
   @schemes[name] = Scheme.of_body(equations, first_parameter, count, @base_count)
-  if @calls[first_call..].any(((_, callee)) => @broken_helpers.has(callee))
-      or eliminate_all(@equations[..@declaration_count] + required, @base_count)
-        .has_contradiction() {
-    @broken_helpers.add(name)
+  if @schemes[name].leaves_out_requirements
+      or @calls[first_call..].any(((_, callee)) => @binding_helpers.has(callee)) {
+    @binding_helpers.add(name)
   }
 }
 
@@ -278,32 +273,17 @@ fn System.walk_helper_call(edit self, name: Str, call: Expression, position: Pos
     arguments.push(@walk_child(call, at, position))
     needed = parameter else continue
     fitting = scheme.apply(needed, arguments)
-    @equate_for_call(name, arguments[at], fitting, position.child(at), :fits_helper(name))
+    @equate(arguments[at], fitting, position.child(at), :fits_helper(name))
   }
 
   // The result gets an equation of its own, so that a conflict which relies on it lists the call.
   returned = @fresh_unknown()
   if scheme.result is some(form) {
     given = scheme.apply(form, arguments)
-    @equate_for_call(name, returned, given, position, :returned_by_helper(name))
+    @equate(returned, given, position, :returned_by_helper(name))
   }
 
   returned
-}
-
-fn System.equate_for_call(
-  edit self,
-  helper: Str,
-  left: Form,
-  right: Form,
-  position: Position,
-  rule: Rule,
-) {
-  if @broken_helpers.has(helper) {
-    @guesses.push(left.equation_with(right))
-  } else {
-    @equate(left, right, position, rule)
-  }
 }
 
 fn System.equate(edit self, left: Form, right: Form, position: Position, rule: Rule) {

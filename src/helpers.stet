@@ -10,7 +10,14 @@ import ./vector { Vector, is_sparse }
 
 // What a body requires of the parameters and gives as the result, in terms of earlier parameters,
 // the model's variables and base dimensions. None means that any dimension will do.
-pub data Scheme { first_parameter: Size, parameters: List<Form?>, result: Form? }
+pub data Scheme {
+  first_parameter: Size,
+  parameters: List<Form?>,
+  result: Form?,
+
+  // Whether the body also requires something that no choice of arguments can supply.
+  leaves_out_requirements: Bool,
+}
 
 // The result's index has to follow the parameters', and come before the body's other unknowns.
 pub fn Scheme.of_body(
@@ -34,7 +41,13 @@ pub fn Scheme.of_body(
   }
 
   returned = forms.remove(count)
-  Scheme { first_parameter, parameters: forms, result: returned }
+  Scheme {
+    first_parameter,
+    parameters: forms,
+    result: returned,
+    leaves_out_requirements: echelon.has_contradiction()
+      or echelon.pivots.any((unknown, _) => unknown < first_parameter),
+  }
 }
 
 // Puts a call's arguments in place of the parameters in one of the scheme's forms.

@@ -4,10 +4,11 @@
 // If there are contradictions, it's solved again without the statements that they involve, and only
 // that solution gives dimensions.
 
+import ./blame { Blame, assign_blame }
 import ./certificate { Solution, unbalanced_base }
 import ./constraints { Origin, System }
-import ./contradictions { Contradiction, disputed_equations, isolate }
-import ./elimination { Echelon, eliminate, eliminate_all }
+import ./contradictions { Contradiction }
+import ./elimination { Echelon, eliminate }
 import ./expression { Expression }
 import ./form { Form }
 import ./guarantees { are_contradictory, is_at, is_right, is_solvable }
@@ -27,9 +28,11 @@ pub fn infer(model: Model) -> Report fails ModelError {
   free = Set.of(variables_to_ask_for(system, echelon))
   needs_declaration = free.map(index => system.names[index]).sorted()
   prove leaves_free(system, echelon, needs_declaration)
-  trusted = Set.of(List<Size>.filled_by(system.declaration_count, position => position))
-  contradictions = isolate(echelon.dependencies, trusted)
-  set_aside = disputed_sources(system, echelon, trusted).keys().sorted_by(source => "{source}")
+  Blame { contradictions, set_aside } = assign_blame(system, echelon)
+  if contradictions.is_empty() and echelon.has_contradiction() {
+    panic("calls go unchecked only because of a contradiction that doesn't need them")
+  }
+
   if not set_aside.is_empty() { echelon = eliminate_without(system, set_aside) }
   if echelon.has_contradiction() {
     panic("every contradiction involves a statement that was set aside")
@@ -84,26 +87,14 @@ spec fn leaves_free(system: System, echelon: Echelon, open: [Text]) -> Bool {
   }
 }
 
-// The free variables, except those that a call of a broken helper should settle once it's mended.
+// The echelon has every call in it, even those that go unchecked. So nobody is asked for a variable
+// that such a call should settle once its helper is mended.
 fn variables_to_ask_for(system: System, echelon: Echelon) -> List<Size> {
   claim every index in result {
     system.base_count <= index < system.names.size and echelon.is_free(index)
   }
 
-  free = variable_indexes(system).filter(index => echelon.is_free(index))
-  if system.guesses.is_empty() { return free }
-  mended = eliminate_all(system.equations + system.guesses, system.base_count)
-  free.filter(index => mended.is_free(index))
-}
-
-fn disputed_sources(system: System, echelon: Echelon, trusted: Set<Size>) -> Set<Source> {
-  disputed = disputed_equations(echelon.dependencies, trusted)
-  var sources = Set.of(disputed.map(position => system.origins[position].source))
-  for (caller, helper) in system.calls {
-    if sources.has(:helper(helper)) { sources.add(caller) }
-  }
-
-  sources
+  variable_indexes(system).filter(index => echelon.is_free(index))
 }
 
 // The scheme, with what's known about the model's variables filled in.

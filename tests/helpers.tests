@@ -115,11 +115,9 @@ test "a helper that contradicts the declarations gets no sound formula blamed" {
   expect report.needs_declaration.is_empty()
 }
 
-// This pins down an open question in NOTES.md.
-test "a bad call is traced through a helper's body if the signature names another variable" {
-  (declaration, is_set_aside) = each(("g: length", false), ("h: length", true))
-  report = report_of([declaration, "x: time", "f(p) := p * (g + h)", "x = f(1)"])
-  expect report.conflicts.size == 1 and report.set_aside.has(:helper("f")) == is_set_aside
+test "a bad call spares its helper, whichever of the body's variables is declared" {
+  report = report_of([each("g: length", "h: length"), "x: time", "f(p) := p * (g + h)", "x = f(1)"])
+  expect report.conflicts.size == 1 and report.set_aside == [:formula("x = f(1)")]
 }
 
 test "a conflict names every helper that it relies on, however deep, and no other" {
