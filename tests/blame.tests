@@ -161,3 +161,68 @@ test "a call of a helper that isn't binding can put another helper in doubt" {
   expect verdicts(report, ["rate", "next"]) == "disputed, disputed"
   expect "{report.signatures["hourly"]}" == "('r) -> 'r / time"
 }
+
+fn report_with_total(fee: Str, lines: [Str]) -> Report {
+  report_with(fee, ["tip: money", "total(p) := p + fee + tip"] + lines)
+}
+
+test "a helper's call is bad if it contradicts a formula, even through that formula's own call" {
+  (fee, formula) = (each("fee", "wage"), each("cost = 2 * hours", "cost = total(bill) / hours"))
+  report = report_with_total(fee, ["late(q) := q * total(cost)", formula, "x = late(2)"])
+  expect report.conflicts.size == 1 and suspects_in(report)[0].has("cost in helper late")
+  expect report.set_aside == [:formula(formula), :formula("x = late(2)"), :helper("late")]
+  expect verdicts(report, [fee, "cost", "x"]) == "money, disputed, disputed"
+}
+
+test "a contradiction that needs a call of a helper doesn't make that helper's own call bad" {
+  fee = each("fee", "wage")
+  report = report_with_total(fee, ["late(q) := q * total(cost)", "cost = late(hours)"])
+  expect report.set_aside == [:formula("cost = late(hours)")]
+  expect verdicts(report, ["cost"]) == "money"
+}
+
+test "a helper isn't put in doubt by calling a binding helper soundly" {
+  report = report_with_total(each("fee", "wage"), [
+    "grow(p) := total(p) * (1 + rate)",
+    "rate = total(bill)",
+  ])
+
+  expect report.set_aside == [:formula("rate = total(bill)")]
+  expect "{report.signatures["grow"]}" == "(money) -> money"
+}
+
+test "two helpers whose calls contradict each other are both set aside, and get a conflict" {
+  report = report_with_total(each("fee", "wage"), [
+    "late(q) := q * total(cost)",
+    "early(q) := q * total(cost * hours)",
+    "cost = late(hours)",
+  ])
+
+  expect suspects_in(report) == [["cost * hours in helper early", "cost in helper late"]]
+  expect report.set_aside == [:formula("cost = late(hours)"), :helper("early"), :helper("late")]
+}
+
+test "a helper's call isn't bad if a helper that's taken as true bears it out" {
+  report = report_with_total(each("fee", "wage"), [
+    "late(q) := q * total(cost)",
+    "early(q) := q * total(cost * hours)",
+    "gross(q) := total(q) * (cost + bill)",
+  ])
+
+  expect report.set_aside == [:helper("early")]
+}
+
+test "a wrong helper that's taken as true still gives dimensions to its other calls" {
+  report = report_of([
+    "m: mass",
+    "v: length / time",
+    "e: mass * length^2 / time^2",
+    "kinetic(m, v) := m * v",
+    "e = kinetic(m, v)",
+    "e2 = kinetic(m, v)",
+  ])
+
+  expect report.set_aside == [:formula("e = kinetic(m, v)")]
+  expect report.conflicts.map(conflict => conflict.helpers.join(" ")) == ["kinetic"]
+  expect verdicts(report, ["e2"]) == "length * mass / time"
+}
