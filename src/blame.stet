@@ -20,8 +20,9 @@ pub fn assign_blame(system: System, whole: Echelon) -> Blame {
 
   // Leaving out or trusting some equations brings no others into dispute. So helpers need judging
   // only if they're disputed here, and the equations that aren't can be ignored.
-  if findings.disputed.any(position => system.origins[position].source is :helper(_)) {
-    findings = judge_helpers(system, declarations + findings.disputed.keys().sorted())
+  involved = findings.disputed.keys().sorted()
+  if not helpers_at(system, involved).is_empty() {
+    findings = judge_helpers(system, declarations + involved)
   }
 
   var sources = Set.of(findings.disputed.map(position => system.origins[position].source))
@@ -43,25 +44,28 @@ fn Findings.new(take dependencies: List<Row>, take trusted: Set<Size>) -> Findin
   Findings { dependencies, trusted, disputed }
 }
 
-// Takes helpers as true in rounds, from the inside out, and returns what the last round finds. The
-// helpers that are left waiting are each disputed in that round, or call one that is.
+// Takes helpers as true in rounds, from the inside out, and returns what's found after that. The
+// helpers that are left waiting are each disputed there, or call one that is.
 fn judge_helpers(system: System, positions: [Size]) -> Findings {
   var waiting = copy system.binding_helpers
-  var findings = examine(system, positions, waiting)
-  in_doubt = helpers_of(findings.disputed.map(position => system.origins[position].source))
+  in_doubt = helpers_at(system, examine(system, positions, waiting).disputed.keys())
+  calls = positions.filter(position => system.origins[position].is_call_of(system.binding_helpers))
   loop {
     decreases waiting.size
 
-    bad_calls = findings.disputed
-      .map(position => system.origins[position])
-      .filter(origin => origin.is_call_of(system.binding_helpers))
+    var held = copy in_doubt
+    for (caller, callee) in system.calls {
+      if caller is :helper(name) and waiting.has(callee) { held.add(name) }
+    }
 
-    unchecked_calls = system.calls.filter(((_, callee)) => waiting.has(callee))
-    callers = bad_calls.map(origin => origin.source) + unchecked_calls.map(((caller, _)) => caller)
-    still_waiting = in_doubt.union(helpers_of(callers))
-    if still_waiting.size >= waiting.size { return findings }
-    waiting = still_waiting
-    findings = examine(system, positions, waiting)
+    // Solving is slow, so it's skipped unless a helper that's ready could have a bad call.
+    if helpers_at(system, calls).any(name => waiting.has(name) and not held.has(name)) {
+      disputed = examine(system, positions, waiting).disputed
+      held.add_all(helpers_at(system, calls.filter(position => disputed.has(position))))
+    }
+
+    if held.size >= waiting.size { return examine(system, positions, waiting) }
+    waiting = held
   }
 }
 
@@ -80,6 +84,12 @@ fn examine(system: System, positions: [Size], waiting: Set<Text>) -> Findings {
   Findings(eliminate(system.equations, ordered, system.base_count).dependencies, trusted)
 }
 
-fn helpers_of(sources: [Source]) -> Set<Text> {
-  Set.of(sources.filter_map(source => if source is :helper(name) { some(name) } else { none }))
+// The helpers whose bodies have these equations.
+fn helpers_at(system: System, positions: [Size]) -> Set<Text> {
+  var helpers = Set<Text>()
+  for position in positions {
+    if system.origins[position].source is :helper(name) { helpers.add(name) }
+  }
+
+  helpers
 }

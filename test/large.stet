@@ -98,6 +98,27 @@ fn pairwise_sums(count: Size) -> Sample {
   sample
 }
 
+// Each formula calls one of a chain of helpers, whose innermost ties fee to a declared variable.
+// The last formula passes the wrong dimension.
+fn nested_helpers(count: Size) -> Sample {
+  var rng = random.new(4)
+  var sample = declared_sample(edit rng)
+  sample.model.add_helper("total0", ["p"], "p + fee + v0")
+  for n in 1..count {
+    sample.model.add_helper("total{n}", ["p"], "2 * total{n - 1}(p)")
+  }
+
+  for n in declared_count..declared_count + count {
+    earlier = if n == declared_count { 0 } else { n - 1 }
+    sample.model.add_formula("f{n}", "v{n} = total{rng.below(count)}(v{earlier})")
+    sample.truth.push(sample.truth[0])
+  }
+
+  sample.model.add_formula("slip", "total{count - 1}(v0 * 1 [time])")
+  sample.wrong_formulas.push(:formula("slip"))
+  sample
+}
+
 fn run(title: Str, sample: Sample) {
   start = Clock.monotonic()
   report = infer(sample.model)
@@ -119,6 +140,10 @@ fn run(title: Str, sample: Sample) {
     fail WrongAnswer { reason: "{title}: a wrong formula was believed" }
   }
 
+  if report.set_aside.any(source => source is :helper(_)) {
+    fail WrongAnswer { reason: "{title}: a sound helper was set aside" }
+  }
+
   Console.print("{title}: {report.conflicts.size} conflicts, in {elapsed.ms()} ms")
 }
 
@@ -130,5 +155,6 @@ fn main() {
   run("five mistakes", spreadsheet(count, count, count / 5))
   run("all mistakes", spreadsheet(count, count, 1))
   run("pairwise sums", pairwise_sums(count))
+  run("nested helpers", nested_helpers(count))
   run("simultaneous", simultaneous(count))
 }
