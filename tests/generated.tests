@@ -7,8 +7,8 @@ import ./plain {
   list_functions, pure_functions, symbol,
 }
 import ./samples {
-  calls_broken_helper, model_from, random_dimension, random_statements, random_statements_where,
-  statements_of_each_kind, variables,
+  binding_statements, calls_broken_helper, model_from, random_dimension, random_statements,
+  random_statements_where, statements_of_each_kind, variables,
 }
 
 test "there's a conflict exactly when the model has no solution" (seed: u64) {
@@ -276,6 +276,20 @@ test "other names give the same known dimensions, and set aside the same stateme
     expect Set.of(other.set_aside)
       == Set.of(report.set_aside.map(source => renamed_source(source, names)))
   }
+}
+
+test "no call, however bad, decides whether the helper that it calls is set aside" (seed: u64) {
+  var statements = binding_statements(seed), rng = random.new(seed +% 1)
+  before = infer(model_from(statements))
+  name = "f{rng.below(statements.count(statement => statement.source is :helper(_)))}"
+  (left, argument) = (variables[rng.below(variables.size)], variables[rng.below(variables.size)])
+  statements.push(Statement {
+    source: each(Source.formula("caller"), :helper("caller")),
+    tree: :compare(:equal, :variable(left), :call(name, [:variable(argument)])),
+  })
+
+  after = infer(model_from(statements))
+  expect after.set_aside.has(:helper(name)) == before.set_aside.has(:helper(name))
 }
 
 test "the random models cover sound, open and contradictory cases" {
