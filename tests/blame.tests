@@ -162,6 +162,16 @@ test "a call of a helper that isn't binding can put another helper in doubt" {
   expect "{report.signatures["hourly"]}" == "('r) -> 'r / time"
 }
 
+test "a helper that only requires something of its parameters isn't binding" {
+  report = report_with("fee", [
+    each("after(t) := t + hours", "after(t) := t + 1 [time]"),
+    "grow(p) := p * (1 + rate)",
+    "x = after(rate)",
+  ])
+
+  expect report.set_aside == [:formula("x = after(rate)"), :helper("grow")]
+}
+
 fn report_with_total(fee: Str, lines: [Str]) -> Report {
   report_with(fee, ["tip: money", "total(p) := p + fee + tip"] + lines)
 }

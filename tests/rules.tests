@@ -2,7 +2,7 @@
 // shows all that its body requires and returns, so that's what is compared.
 
 import dimensions { ModelError }
-import ./models { report_of }
+import ./models { report_of, verdict_of }
 import ./plain { list_functions, pure_functions }
 
 fn signature_of(body: Str) -> Text { "{report_of(["f(a, b, c) := {body}"]).signatures["f"]}" }
@@ -100,4 +100,15 @@ test "a contradiction is found inside any operand, even one that can't affect th
 test "a contradiction is found on either side of any comparison" {
   relation = each(relations)
   expect_mistake_found(each("? {relation} 0", "0 {relation} ?"))
+}
+
+test "a number is pure, unless a dimension comes just after it" {
+  (formula, expected) = each(
+    ("x = 12", "1"),
+    ("x = 12 [money]", "money"),
+    ("x = 1/3 [time]", "1 / time"),
+    ("x = 1 [time] / 3", "time"),
+  )
+
+  expect verdict_of("x", [formula]) == expected
 }
