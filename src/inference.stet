@@ -1,8 +1,8 @@
 // From a model to its report.
 //
 // The whole system is solved once, to find its contradictions and which variables it leaves free.
-// If there are contradictions, it's solved again without the statements that they involve, and only
-// that solution gives dimensions.
+// If there are contradictions, it's solved again without the statements that they count against,
+// and only that solution gives dimensions.
 
 import ./blame { Blame, assign_blame }
 import ./certificate { Solution, unbalanced_base }

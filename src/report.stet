@@ -20,7 +20,8 @@ pub data Report {
   conflicts: List<Conflict>,
 
   // The statements that some contradiction involves, whether or not it's among the conflicts, and
-  // those that call such a helper. No dimension is drawn from them.
+  // those that call such a helper. No dimension is drawn from them. Declarations, and helpers that
+  // are taken as true, are never among them.
   set_aside: List<Source>,
 }
 
