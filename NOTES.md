@@ -12,15 +12,18 @@ None.
 6. A helper function can be called at every dimension that its body allows, and at no other.
 7. Declaring the variables that I'm asked for settles all the rest, and I'm asked for no more than that takes.
 8. Renaming my variables or helpers changes no known dimension, and nothing about which statements are set aside.
+9. Leaving out an explanation that a diagnosis lists really leaves no contradiction, no smaller set would, and each change that I'm offered really works as described.
+10. A likely dimension holds whichever best explanation is the right one.
+11. The order of my statements changes nothing in a diagnosis. Names and labels change only the order of what's listed, and so which 20 explanations are shown.
 
 ## Other rules
-- No formula of a contradiction is believed, even if it has the majority on its side.
-- A declaration is taken as true, so a declared variable always keeps its dimension. One wrong declaration can get a conflict at each formula that uses it, with the formula as the suspect.
+- A report believes no formula of a contradiction, even if it has the majority on its side.
+- A report takes a declaration as true, so a declared variable always keeps its dimension there. One wrong declaration can get a conflict at each formula that uses it, with the formula as the suspect.
 - README.md says which helpers are binding, in doubt or taken as true. A wrong helper that's taken as true still gives dimensions to its other calls.
 - **When one binding helper calls another, they're judged from the inside out, in rounds.** A round checks the calls of the helpers that are true so far, in formulas and helpers alike. At first those are the sound ones that aren't binding. It then takes as true each helper that isn't in doubt, doesn't contradict itself, calls only true helpers, and has no call of a binding helper that's part of a contradiction. Those that no round takes are set aside. So `late(q) := q * total(cost)` is set aside along with `cost = total(bill) / hours`, but not along with `cost = late(hours)`, which isn't checked until late is true.
 - There can be exponentially many conflicts, so the report aims at one for each mistake. Leaving out all of their suspects leaves no contradiction among the places that are checked. If leaving out one place would do that, there's one conflict, and its suspects are all such places. What's taken as true is never left out, and is never a suspect.
 - Names may decide which variables are asked for, and so whether an open variable is undetermined or disputed. They may also decide which conflicts are listed, where there's a choice.
-- A conflict lists its formulas in order of label, and of two formulas that say just the same, it may name either. Labels change nothing else, so they can be line numbers.
+- A conflict lists its formulas in order of label, and of two formulas that say just the same, it may name either. Labels change nothing else in a report, so they can be line numbers.
 - The variables to declare are a smallest set that would settle all the others. They're chosen first from those that no formula `x = ...` works out, and then by name.
 - `price = 12` makes price pure. A dimension belongs to the number just before it, so `1/3 [time]` is 1 / time.
 - A constant exponent is numbers joined by `+ - * /` and whole powers. Anything else counts as a variable exponent, even `sqrt(4)`, or a helper's parameter that's always passed a number. So with `power(p, n) := p^n`, `power(side, 2)` makes side pure, or is a conflict. A constant exponent that divides by zero is an error.
@@ -31,3 +34,11 @@ None.
 - Comparisons don't chain. Write `and(a < b, b < c)`.
 - Text may nest 256 deep, and a number in it may have about 5,000 digits, so that a short formula can't exhaust the stack or the memory as it's read. The limit on digits also holds at each step in working out a constant exponent or a written dimension.
 - A tree that the caller builds may be as deep as the stack allows, but `infer`'s memory grows with the square of its depth, to about 200 MB at 5,000 levels. So pass a very long sum as one list.
+
+### In a diagnosis
+- The helpers that the report takes as true are those that aren't in its `set_aside`.
+- Names are compared by their bytes, one statement at a time. So "formula 10" comes before "formula 9", and an explanation's declarations come before its formulas, and those before its helpers.
+- A helper that's left out still takes the place of a built-in function with its name.
+- A statement's parts are listed from left to right, each before the parts inside it. A term that's subtracted has its sign, as in a conflict.
+- A constant exponent isn't a part and has none inside it, even as the second argument of `pow`. The first argument of `pow` is always a part, though the base of `a^2` isn't.
+- A part of a helper has just one dimension only if the mended helper allows it no other at any call. It isn't enough that the model's calls happen to agree.
