@@ -4,6 +4,7 @@ import scan { ParseError }
 import ./constant { NumberError }
 import ./dimension { Dimension }
 import ./expression { Expression }
+import ./fraction { Fraction }
 import ./parser { parse_dimension, parse_expression }
 
 // One statement of a model: a declaration by its variable, a formula by its label, or a helper by
@@ -121,6 +122,29 @@ pub fn Model.remove(edit self, source: Source) -> Bool {
     :formula(label) => @formulas.swap_remove(label) is not none
     :helper(name) => @helpers.swap_remove(name) is not none
   }
+}
+
+// Every statement, in order of its printed name.
+internal fn Model.sources(self) -> List<Source> {
+  sources = @declarations.map((variable, _) => Source.declaration(variable))
+    + @formulas.map((label, _) => Source.formula(label))
+    + @helpers.map((name, _) => Source.helper(name))
+
+  sources.sorted_by(source => "{source}")
+}
+
+// The model with some of its statements left out. A helper can still be called, but its body is 0,
+// which takes and gives any dimensions.
+internal fn Model.without(self, left_out: [Source]) -> Model {
+  var rest = copy self
+  for source in left_out {
+    match source {
+      :helper(name) => rest.helpers[name].body = :number(Fraction(0))
+      :declaration(_) | :formula(_) => _ = rest.remove(source)
+    }
+  }
+
+  rest
 }
 
 // Replacing a statement would let the order decide which one counts. Repeating one is harmless.
