@@ -20,7 +20,7 @@ pub fn disputed_equations(dependencies: [Row], trusted: Set<Size>) -> Set<Size> 
   for row in dependencies {
     members = untrusted(row, trusted)
     first = members.first() else continue
-    anchor = if is_contradiction(row) { falsehood } else { first.index + 1 }
+    anchor = if row.is_contradiction() { falsehood } else { first.index + 1 }
     for member in members { _ = groups.union(anchor, member.index + 1) }
   }
 
@@ -70,8 +70,6 @@ pub fn isolate(dependencies: [Row], trusted: Set<Size>) -> List<Contradiction> {
   found
 }
 
-fn is_contradiction(row: Row) -> Bool { not row.terms.is_empty() }
-
 fn untrusted(row: Row, trusted: Set<Size>) -> List<Entry> {
   row.weights.filter(weight => not trusted.has(weight.index))
 }
@@ -79,8 +77,8 @@ fn untrusted(row: Row, trusted: Set<Size>) -> List<Entry> {
 fn shortest_contradiction(rows: [Row]) -> Size? {
   claim if result is none { rows.all(row => row.terms.is_empty()) }
 
-  at = try rows.find_min_by(row => (not is_contradiction(row), row.weights.size))
-  if is_contradiction(rows[at]) { at } else { none }
+  at = try rows.find_min_by(row => (not row.is_contradiction(), row.weights.size))
+  if rows[at].is_contradiction() { at } else { none }
 }
 
 // What it would do to the other rows if one equation of a contradiction were removed.
@@ -91,7 +89,7 @@ fn removal(weight: Entry, row: Row, others: [Row]) -> Removal {
   for other in others {
     own = factor_at(other.weights, weight.index) else continue
     outcome.rows_changed += 1
-    if not is_contradiction(other) {
+    if not other.is_contradiction() {
       outcome.added_contradictions += 1
     } else if combine(weight.factor, other.terms, own.neg(), row.terms).is_empty() {
       outcome.added_contradictions -= 1

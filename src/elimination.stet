@@ -16,6 +16,9 @@ import ./vector {
 // The terms are the sum of the equations that `weights` names, each times its weight.
 pub data Row { terms: Vector, weights: Vector }
 
+// For a row with no unknowns, whether any base dimension is left in it.
+pub fn Row.is_contradiction(self) -> Bool { not @terms.is_empty() }
+
 // Adds the multiple of `other` that cancels a part which is `own` here and `others` there.
 pub fn Row.cancel(self, own: Integer, other: Row, others: Integer) -> Row {
   claim if is_sparse(@terms) and is_sparse(other.terms) { is_sparse(result.terms) }
