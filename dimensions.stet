@@ -12,6 +12,8 @@ pub module
 import scan { ParseError }
 import ./src/constant
 import ./src/constraints
+import ./src/diagnosing
+import ./src/diagnosis
 import ./src/dimension
 import ./src/expression
 import ./src/fraction
@@ -39,6 +41,12 @@ pub type Place = report.Place
 pub type Source = model.Source
 pub type Rule = constraints.Rule
 
+// What a diagnosis has.
+pub type Diagnosis = diagnosis.Diagnosis
+pub type Outcome = diagnosis.Outcome
+pub type Explanation = diagnosis.Explanation
+pub type Change = diagnosis.Change
+
 // What a call fails with.
 pub type ModelError = model.ModelError
 pub type Problem = model.Problem
@@ -53,6 +61,12 @@ pub fn infer(statements: Model) -> Report fails ModelError {
   }
 
   inference.infer(statements)
+}
+
+// Finds the fewest statements that explain the model's contradictions, up to `most_statements` of
+// them, and says how to change each and which dimensions are likely. It fails just as `infer` does.
+pub fn diagnose(statements: Model, most_statements: Size = 3) -> Diagnosis fails ModelError {
+  diagnosing.diagnose(statements, most_statements)
 }
 
 // Reads a formula, such as `energy = mass * speed^2 / 2`, as a tree.

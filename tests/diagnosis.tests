@@ -1,0 +1,197 @@
+// Diagnoses of models that are written out.
+
+import dimensions { Diagnosis, Model, diagnose, infer }
+import ./models { model_of }
+
+// Declares bill, hours and wage. A formula's label is the variable on its left.
+fn shop(lines: [Str]) -> Model {
+  var model = model_of(
+    ["bill: money", "hours: time", "wage: money / time"]
+      + lines.filter(line => not line.contains(" = "))
+  )
+  for line in lines {
+    if line.cut_text(" = ") is (label, some(_)) { model.add_formula(label, line) }
+  }
+
+  model
+}
+
+fn listed(diagnosis: Diagnosis) -> List<Text> {
+  diagnosis.explanations.map(each => each.sources().map(source => "{source}").join(", "))
+}
+
+test "a slip that disputes every variable has one explanation" {
+  model = shop([
+    "pay = wage / hours",
+    "total = pay + bill",
+    "cost = wage * hours + pay",
+    "tax = 0.2 * total",
+  ])
+  diagnosis = diagnose(model)
+  expect diagnosis.outcome == :explained and not diagnosis.has_more
+  expect listed(diagnosis) == ["formula pay"]
+  expect infer(model).variables.count((_, verdict) => verdict is :disputed) == 4
+}
+
+test "with no contradiction there's nothing to change, however few statements are allowed" {
+  model = shop([
+    "pay = wage * hours",
+    "total = pay + bill",
+    "cost = wage * hours + pay",
+    "tax = 0.2 * total",
+  ])
+  diagnosis = diagnose(model, most_statements: each(0, 3))
+  expect diagnosis.outcome == :nothing_to_change
+  expect diagnosis.explanations.is_empty() and not diagnosis.has_more
+}
+
+test "declarations can be explanations, and are listed after formulas" {
+  diagnosis = diagnose(shop(["x = bill + hours", "y = 2 * wage", "z = 2 * bill"]))
+  expect listed(diagnosis) == ["formula x", "declaration of bill", "declaration of hours"]
+}
+
+test "a wrong declaration explains the conflicts at all its uses" {
+  model = shop([
+    "rate: 1 / time",
+    "up = bill * (1 + rate)",
+    "down = bill * (1 - rate)",
+    "half = rate / 2",
+  ])
+  diagnosis = diagnose(model)
+  expect listed(diagnosis) == ["declaration of rate"]
+}
+
+fn costs() -> Model {
+  shop([
+    "rent: money / time",
+    "days: time",
+    "fee: money",
+    "cost(r, t) := r / t",
+    "bill = cost(wage, hours)",
+    "fee = cost(rent, days)",
+    "extra = cost(wage, days)",
+  ])
+}
+
+test "a helper that's taken as true is the explanation if it takes fewer statements" {
+  diagnosis = diagnose(costs())
+  expect listed(diagnosis) == ["helper cost"]
+}
+
+test "a helper that's taken as true isn't listed if anything else is as small" {
+  var model = costs()
+  expect model.remove(:formula("fee"))
+  diagnosis = diagnose(model)
+  expect listed(diagnosis)
+    == ["formula bill", "declaration of bill", "declaration of hours", "declaration of wage"]
+}
+
+test "a call that the report leaves unchecked is checked, and a helper in doubt is listed" {
+  model = shop([
+    "fee = 2 * wage",
+    "tip = bill / 10",
+    "total(p) := p + fee + tip",
+    "lunch = total(bill)",
+    "left = bill - wage * hours",
+  ])
+
+  diagnosis = diagnose(model)
+  expect listed(diagnosis) == ["formula fee", "helper total"]
+  expect infer(model).conflicts[0].places
+    .any(place => place.is_suspect and place.source == :formula("tip"))
+}
+
+fn two_slips() -> Model {
+  shop(["left = bill - wage * hours", "due = bill * 1.05^hours", "odd = log(bill) + log(wage)"])
+}
+
+test "two slips are explained together" {
+  diagnosis = diagnose(two_slips())
+  expect listed(diagnosis) == ["formula due, formula odd"]
+  expect "{diagnose(two_slips(), most_statements: 1)}" == "more than 1 statement must change"
+}
+
+test "four slips are too many, unless more statements are allowed" {
+  var model = two_slips()
+  model.add_formula("a", "a = exp(1 [money])")
+  model.add_formula("b", "b = exp(1 [time])")
+  expect diagnose(model) == Diagnosis { outcome: :needs_more_than(3) }
+  expect "{diagnose(model)}" == "more than 3 statements must change"
+  expect listed(diagnose(model, most_statements: each(4, 1_000_000)))
+    == ["formula a, formula b, formula due, formula odd"]
+}
+
+// Adds `count` formulas that pass a dimension from one variable to another.
+fn add_chain(edit model: Model, name: Str, count: Int, from: Str, to: Str) {
+  for n in 1..=count {
+    left = if n == count { "{to}" } else { "{name}{n.zero_pad(2)}" }
+    right = if n == 1 { "{from}" } else { "{name}{(n - 1).zero_pad(2)}" }
+    model.add_formula("{name}{n.zero_pad(2)}", "{left} = {right}")
+  }
+}
+
+test "only the first 20 explanations are listed" {
+  var model = shop(["y = 2 * wage"])
+  add_chain(edit model, "x", 25, "bill", "hours")
+  diagnosis = diagnose(model)
+  expect listed(diagnosis) == List.filled_by(20, n => "formula x{(n + 1).zero_pad(2)}")
+  expect diagnosis.has_more
+  expect "{diagnosis}".contains("\nthere are more explanations that are just as good")
+}
+
+test "there are said to be more only if there are more than 20" {
+  count = each(18, 19)
+  var model = shop([])
+  add_chain(edit model, "x", count, "bill", "hours")
+  diagnosis = diagnose(model)
+  expect diagnosis.explanations.size == 20 and diagnosis.has_more == (count == 19)
+}
+
+test "three long chains have some 300,000 explanations" {
+  var model = shop([])
+  for name in ["a", "b", "c"] {
+    model.declare("{name}_start", "money")
+    model.declare("{name}_end", "time")
+    add_chain(edit model, name, 66, "{name}_start", "{name}_end")
+  }
+
+  diagnosis = diagnose(model)
+  expect listed(diagnosis)
+    == List.filled_by(20, n => "formula a01, formula b01, formula c{(n + 1).zero_pad(2)}")
+  expect diagnosis.has_more
+}
+
+test "leaving out a helper excuses its calls in another helper, and no more of that one" {
+  lines = [
+    "left = bill - wage * hours",
+    "a = outer(hours)",
+    "b = outer(wage)",
+    "inner(p) := exp(p)",
+  ]
+  expect listed(diagnose(shop(lines + ["outer(p) := 2 * inner(p)"])))
+    == ["helper inner", "helper outer"]
+  expect listed(diagnose(shop(lines + ["outer(p) := inner(p) * log(p)"]))) == ["helper outer"]
+}
+
+test "calls are never expanded, however many there would be" {
+  var model =
+    shop(["left = bill - wage * hours", "f0(p) := exp(p)", "a = f40(hours)", "b = f40(wage)"])
+  for n in 1..=40 {
+    model.add_helper("f{n}", ["p"], "f{n - 1}(p) * f{n - 1}(p^2)")
+  }
+
+  diagnosis = diagnose(model)
+  expect listed(diagnosis)[..3] == ["helper f0", "helper f1", "helper f10"] and diagnosis.has_more
+}
+
+test "a diagnosis refuses the models that a report does, with the same errors" {
+  model = shop([
+    "x = bill + hours",
+    each("y: lenght", "y = lgo(x)", "y = sqrt()", "y = x^(1/0)", "f(a) := f(a)", "f(a) := g(a)"),
+  ])
+
+  var errors = List<Text>()
+  _ = infer(model) catch e { errors.push("{e}") }
+  _ = diagnose(model, most_statements: each(0, 3)) catch e { errors.push("{e}") }
+  expect errors.size == 2 and errors[0] == errors[1]
+}
