@@ -2,22 +2,40 @@
 
 import ./best { most_listed }
 import ./diagnosis { Change, Diagnosis, Explanation }
+import ./dimension { Dimension }
 import ./explanations { explain }
 import ./inference { infer }
 import ./model { Model, ModelError }
+import ./report { Report }
 
 pub fn diagnose(model: Model, most_statements: Size) -> Diagnosis fails ModelError {
   report = infer(model)
-  if report.conflicts.is_empty() { return Diagnosis { outcome: :nothing_to_change } }
+  if report.conflicts.is_empty() {
+    return Diagnosis { outcome: :nothing_to_change, likely: known_dimensions(report) }
+  }
+
   best = explain(model, report.set_aside, most_statements)
     else return Diagnosis { outcome: :needs_more_than(most_statements) }
 
   sources = model.sources()
+  involved = best.involved.keys().sorted().map(number => sources[number])
   Diagnosis {
     outcome: :explained,
     explanations: best.first.first_items(most_listed).map(ranked => {
       Explanation { changes: ranked.statements.map(number => Change { source: sources[number] }) }
     }),
     has_more: best.first.size > most_listed,
+    likely: known_dimensions(infer(model.without(involved))),
+    involved,
   }
+}
+
+fn known_dimensions(report: Report) -> Map<Text, Dimension> {
+  if not report.conflicts.is_empty() { panic("an explanation leaves no contradiction") }
+  var known = Map<Text, Dimension>()
+  for name, verdict in report.variables {
+    if verdict is :known(dimension) { known[name] = dimension }
+  }
+
+  known
 }

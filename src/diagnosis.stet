@@ -1,5 +1,6 @@
 // What `diagnose` returns, and how it reads as text.
 
+import ./dimension { Dimension }
 import ./model { Source }
 
 pub data Diagnosis {
@@ -11,6 +12,12 @@ pub data Diagnosis {
 
   // Whether there are best explanations that aren't listed.
   has_more: Bool = false,
+
+  // Every statement of every best explanation, listed or not, in order of its printed name.
+  involved: List<Source> = [],
+
+  // The variables that have just one dimension when all of those are left out, in order of name.
+  likely: Map<Text, Dimension> = Map(),
 }
 
 pub type Outcome =
@@ -45,6 +52,8 @@ pub Diagnosis is Shown {
       lines.push("there are more explanations that are just as good")
     }
 
+    if not @likely.is_empty() { lines.push("likely dimensions:") }
+    for name, dimension in @likely { lines.push("  {name}: {dimension}") }
     lines.join("\n")
   }
 }

@@ -20,6 +20,17 @@ fn listed(diagnosis: Diagnosis) -> List<Text> {
   diagnosis.explanations.map(each => each.sources().map(source => "{source}").join(", "))
 }
 
+// The likely dimensions, leaving aside those that are as `shop` declares them.
+fn likely_beyond_shop(diagnosis: Diagnosis) -> List<Text> {
+  declared: List<Text> = ["bill: money", "hours: time", "wage: money / time"]
+  expect declared.all(each => likely(diagnosis).has(each))
+  likely(diagnosis).filter(each => not declared.has(each))
+}
+
+fn likely(diagnosis: Diagnosis) -> List<Text> {
+  diagnosis.likely.map((name, dimension) => "{name}: {dimension}")
+}
+
 test "a slip that disputes every variable has one explanation" {
   model = shop([
     "pay = wage / hours",
@@ -30,6 +41,8 @@ test "a slip that disputes every variable has one explanation" {
   diagnosis = diagnose(model)
   expect diagnosis.outcome == :explained and not diagnosis.has_more
   expect listed(diagnosis) == ["formula pay"]
+  expect likely_beyond_shop(diagnosis)
+    == ["cost: money", "pay: money", "tax: money", "total: money"]
   expect infer(model).variables.count((_, verdict) => verdict is :disputed) == 4
 }
 
@@ -43,11 +56,16 @@ test "with no contradiction there's nothing to change, however few statements ar
   diagnosis = diagnose(model, most_statements: each(0, 3))
   expect diagnosis.outcome == :nothing_to_change
   expect diagnosis.explanations.is_empty() and not diagnosis.has_more
+  expect likely_beyond_shop(diagnosis)
+    == ["cost: money", "pay: money", "tax: money", "total: money"]
+  expect "{diagnose(shop(["y = 2 * x"]))}"
+    == "nothing to change\nlikely dimensions:\n  bill: money\n  hours: time\n  wage: money / time"
 }
 
 test "declarations can be explanations, and are listed after formulas" {
   diagnosis = diagnose(shop(["x = bill + hours", "y = 2 * wage", "z = 2 * bill"]))
   expect listed(diagnosis) == ["formula x", "declaration of bill", "declaration of hours"]
+  expect likely(diagnosis) == ["wage: money / time", "y: money / time"]
 }
 
 test "a wrong declaration explains the conflicts at all its uses" {
@@ -59,6 +77,8 @@ test "a wrong declaration explains the conflicts at all its uses" {
   ])
   diagnosis = diagnose(model)
   expect listed(diagnosis) == ["declaration of rate"]
+  expect likely_beyond_shop(diagnosis) == ["down: money", "half: 1", "rate: 1", "up: money"]
+  expect "{infer(model).variables[each("rate", "half")]}" == "1 / time"
 }
 
 fn costs() -> Model {
@@ -76,6 +96,7 @@ fn costs() -> Model {
 test "a helper that's taken as true is the explanation if it takes fewer statements" {
   diagnosis = diagnose(costs())
   expect listed(diagnosis) == ["helper cost"]
+  expect likely_beyond_shop(diagnosis) == ["days: time", "fee: money", "rent: money / time"]
 }
 
 test "a helper that's taken as true isn't listed if anything else is as small" {
@@ -97,6 +118,7 @@ test "a call that the report leaves unchecked is checked, and a helper in doubt 
 
   diagnosis = diagnose(model)
   expect listed(diagnosis) == ["formula fee", "helper total"]
+  expect likely_beyond_shop(diagnosis) == ["left: money", "tip: money"]
   expect infer(model).conflicts[0].places
     .any(place => place.is_suspect and place.source == :formula("tip"))
 }
@@ -108,6 +130,7 @@ fn two_slips() -> Model {
 test "two slips are explained together" {
   diagnosis = diagnose(two_slips())
   expect listed(diagnosis) == ["formula due, formula odd"]
+  expect likely_beyond_shop(diagnosis) == ["left: money"]
   expect "{diagnose(two_slips(), most_statements: 1)}" == "more than 1 statement must change"
 }
 
@@ -136,6 +159,8 @@ test "only the first 20 explanations are listed" {
   diagnosis = diagnose(model)
   expect listed(diagnosis) == List.filled_by(20, n => "formula x{(n + 1).zero_pad(2)}")
   expect diagnosis.has_more
+  expect diagnosis.involved.size == 27
+  expect likely(diagnosis) == ["wage: money / time", "y: money / time"]
   expect "{diagnosis}".contains("\nthere are more explanations that are just as good")
 }
 
@@ -158,6 +183,7 @@ test "three long chains have some 300,000 explanations" {
   diagnosis = diagnose(model)
   expect listed(diagnosis)
     == List.filled_by(20, n => "formula a01, formula b01, formula c{(n + 1).zero_pad(2)}")
+  expect likely_beyond_shop(diagnosis).is_empty()
   expect diagnosis.has_more
 }
 
