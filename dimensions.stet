@@ -46,6 +46,9 @@ pub type Diagnosis = diagnosis.Diagnosis
 pub type Outcome = diagnosis.Outcome
 pub type Explanation = diagnosis.Explanation
 pub type Change = diagnosis.Change
+pub type Remedy = diagnosis.Remedy
+pub type Part = diagnosis.Part
+pub type Mismatch = diagnosis.Mismatch
 
 // What a call fails with.
 pub type ModelError = model.ModelError

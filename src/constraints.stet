@@ -48,6 +48,11 @@ pub type System {
   // variables or contradict themselves.
   pub readonly binding_helpers: Set<Text> = Set(),
 
+  // For each position that's scaled, the unknown that it's multiplied by, and its form before that.
+  // These unknowns come just after the variables, so that they're the same at every call.
+  pub readonly factor_indexes: Map<Position, Size> = Map(),
+  pub readonly unscaled_forms: Map<Position, Form> = Map(),
+
   // The parameters of the helper whose body is being walked.
   parameter_indexes: Map<Text, Size> = Map(),
   base_indexes: Map<Text, Size>,
@@ -63,7 +68,8 @@ pub type System {
     })
     and @names[@base_count..].all_distinct(name => name)
 
-pub fn System.of_model(model: Model) -> System fails ModelError {
+// The expression at each `scaled` position is multiplied by an unknown of its own.
+pub fn System.of_model(model: Model, scaled: [Position] = []) -> System fails ModelError {
   variables = variables_to_leave_free_first(model)
   var system = System {
     names: model.bases + variables,
@@ -71,6 +77,11 @@ pub fn System.of_model(model: Model) -> System fails ModelError {
     base_indexes: numbered(model.bases, 0),
     variable_indexes: numbered(variables, model.bases.size),
     next_index: model.bases.size + variables.size,
+  }
+
+  for position in scaled {
+    system.factor_indexes[position] = system.next_index
+    system.next_index += 1
   }
 
   for variable in model.declarations.keys().sorted() {
@@ -128,7 +139,7 @@ fn System.add_helper(edit self, name: Str, helper: Helper) {
   @parameter_indexes = numbered(helper.parameters, first_parameter)
   @next_index += count
   returned = @fresh_unknown()
-  body = @walk(helper.body, Position { source: :helper(name) })
+  body = @walk_scaled(helper.body, Position { source: :helper(name) })
   @parameter_indexes.clear()
   equations = @equations[first_equation..] + [returned.equation_with(body)]
   @schemes[name] = Scheme.of_body(equations, first_parameter, count, @base_count)
@@ -139,9 +150,9 @@ fn System.add_helper(edit self, name: Str, helper: Helper) {
 }
 
 // Where the walk has got to.
-data Position { source: Source, path: List<Size> = [] }
+pub data Position { source: Source, path: List<Size> = [] }
 
-fn Position.child(self, at: Size) -> Position { Position { ..self, path: @path + [at] } }
+pub fn Position.child(self, at: Size) -> Position { Position { ..self, path: @path + [at] } }
 
 fn Position.error(self, take problem: Problem) -> ModelError {
   ModelError { source: @source, problem }
@@ -182,7 +193,14 @@ fn System.walk(edit self, expression: Expression, position: Position) -> Form fa
 }
 
 fn System.walk_child(edit self, parent: Expression, at: Size, position: Position) -> Form {
-  @walk(parent.child(at), position.child(at))
+  @walk_scaled(parent.child(at), position.child(at))
+}
+
+fn System.walk_scaled(edit self, expression: Expression, position: Position) -> Form {
+  form = @walk(expression, position)
+  factor = @factor_indexes.get(position) else return form
+  @unscaled_forms[position] = form
+  form.times(Form.of_index(factor))
 }
 
 // Requires one child to have the given dimension.

@@ -1,11 +1,12 @@
 // From a model to its diagnosis.
 
 import ./best { most_listed }
-import ./diagnosis { Change, Diagnosis, Explanation }
+import ./diagnosis { Change, Diagnosis, Explanation, Remedy }
 import ./dimension { Dimension }
 import ./explanations { explain }
 import ./inference { infer }
-import ./model { Model, ModelError }
+import ./model { Model, ModelError, Source }
+import ./parts { parts_to_multiply }
 import ./report { Report }
 
 pub fn diagnose(model: Model, most_statements: Size) -> Diagnosis fails ModelError {
@@ -22,12 +23,32 @@ pub fn diagnose(model: Model, most_statements: Size) -> Diagnosis fails ModelErr
   Diagnosis {
     outcome: :explained,
     explanations: best.first.first_items(most_listed).map(ranked => {
-      Explanation { changes: ranked.statements.map(number => Change { source: sources[number] }) }
+      explanation(model, ranked.statements.map(number => sources[number]))
     }),
     has_more: best.first.size > most_listed,
     likely: known_dimensions(infer(model.without(involved))),
     involved,
   }
+}
+
+fn explanation(model: Model, sources: [Source]) -> Explanation {
+  Explanation {
+    changes: sources.map(source => {
+      Change {
+        source,
+        remedy: remedy(model.without(sources.filter(other => other != source)), source),
+      }
+    }),
+  }
+}
+
+// The model has a contradiction, and leaving out this statement removes it.
+fn remedy(model: Model, source: Source) -> Remedy {
+  :declaration(variable) = source else return :multiply(parts_to_multiply(model, source))
+  dimension = infer(model.without([source])).dimension_of(variable)
+    else panic("only a variable that's settled can contradict its declaration")
+
+  :declare(dimension)
 }
 
 fn known_dimensions(report: Report) -> Map<Text, Dimension> {

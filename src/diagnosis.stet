@@ -1,6 +1,7 @@
 // What `diagnose` returns, and how it reads as text.
 
 import ./dimension { Dimension }
+import ./expression { Expression }
 import ./model { Source }
 
 pub data Diagnosis {
@@ -31,7 +32,29 @@ pub type Outcome =
 // names.
 pub data Explanation { changes: List<Change> }
 
-pub data Change { source: Source }
+// How to mend one statement, when the explanation's others are left out.
+pub data Change { source: Source, remedy: Remedy }
+
+pub type Remedy =
+  // The dimension that the rest of the model gives a declared variable.
+  | declare(Dimension)
+
+  // Any one of these parts of a formula or helper would do. It's empty if no one part would.
+  | multiply(List<Part>)
+
+pub data Part {
+  // The children to take from the top of the statement's tree, to reach the expression.
+  path: List<Size>,
+  expression: Expression,
+
+  // What to multiply it by. In a helper, that's the same at every call.
+  factor: Dimension,
+
+  // This is none unless the part has just one dimension once it's mended.
+  mismatch: Mismatch?,
+}
+
+pub data Mismatch { has: Dimension, needs: Dimension }
 
 pub fn Explanation.sources(self) -> List<Source> { @changes.map(change => change.source) }
 
@@ -63,5 +86,21 @@ pub Explanation is Shown {
 }
 
 pub Change is Shown {
-  fn text(self) -> Text { "{@source}" }
+  fn text(self) -> Text {
+    advice = match @remedy {
+      :declare(dimension) => "it should be {dimension}"
+      :multiply([]) => "no one part would mend it"
+      :multiply([part]) => "{part}"
+      :multiply(parts) => "do one of these" + parts.map(part => "\n  - {part}").join("")
+    }
+
+    "{@source}: {advice}"
+  }
+}
+
+pub Part is Shown {
+  fn text(self) -> Text {
+    reason = @mismatch.map(each => ", as it's {each.has} and needs {each.needs}") else ""
+    "multiply `{@expression}` by {@factor}{reason}"
+  }
 }

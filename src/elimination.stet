@@ -161,6 +161,16 @@ fn Echelon.add(edit self, take added: Row, base_count: Size) {
   @dependencies.push(row)
 }
 
+// Cancels a row's last unknown, until it has none or ends with one that's free.
+pub fn Echelon.reduce(self, take original: Row) -> Row {
+  var row = original
+  while row.terms.last() is some(last) and @pivots.get(last.index) is some(pivot) {
+    row = row.cancel(last.factor, pivot, pivot.last_factor())
+  }
+
+  row
+}
+
 fn Row.last_factor(self) -> read Integer { @terms[@terms.size - 1].factor }
 
 pub fn Echelon.is_free(self, unknown: Size) -> Bool { not @pivots.has(unknown) }

@@ -133,6 +133,15 @@ internal fn Model.sources(self) -> List<Source> {
   sources.sorted_by(source => "{source}")
 }
 
+// A formula's tree or a helper's body. A declaration's is just its variable.
+internal fn Model.tree(self, source: Source) -> Expression {
+  match source {
+    :declaration(variable) => :variable(variable)
+    :formula(label) => @formulas[label]
+    :helper(name) => @helpers[name].body
+  }
+}
+
 // The model with some of its statements left out. A helper can still be called, but its body is 0,
 // which takes and gives any dimensions.
 internal fn Model.without(self, left_out: [Source]) -> Model {

@@ -1,6 +1,8 @@
 // Diagnoses of models that are written out.
 
-import dimensions { Diagnosis, Model, diagnose, infer }
+import dimensions {
+  Change, Diagnosis, Mismatch, Model, Part, diagnose, infer, parse_dimension, parse_expression,
+}
 import ./models { model_of }
 
 // Declares bill, hours and wage. A formula's label is the variable on its left.
@@ -18,6 +20,11 @@ fn shop(lines: [Str]) -> Model {
 
 fn listed(diagnosis: Diagnosis) -> List<Text> {
   diagnosis.explanations.map(each => each.sources().map(source => "{source}").join(", "))
+}
+
+// What each listed explanation says to change, line by line.
+fn advice(diagnosis: Diagnosis) -> List<Text> {
+  diagnosis.explanations.flat_map(each => "{each}".lines().map(line => "{line}"))
 }
 
 // The likely dimensions, leaving aside those that are as `shop` declares them.
@@ -41,6 +48,17 @@ test "a slip that disputes every variable has one explanation" {
   diagnosis = diagnose(model)
   expect diagnosis.outcome == :explained and not diagnosis.has_more
   expect listed(diagnosis) == ["formula pay"]
+  expect diagnosis.explanations[0].changes[0].remedy == :multiply([
+    Part {
+      path: [1],
+      expression: parse_expression("wage / hours"),
+      factor: parse_dimension("time^2"),
+      mismatch: Mismatch {
+        has: parse_dimension("money / time^2"),
+        needs: parse_dimension("money"),
+      },
+    },
+  ])
   expect likely_beyond_shop(diagnosis)
     == ["cost: money", "pay: money", "tax: money", "total: money"]
   expect infer(model).variables.count((_, verdict) => verdict is :disputed) == 4
@@ -65,6 +83,19 @@ test "with no contradiction there's nothing to change, however few statements ar
 test "declarations can be explanations, and are listed after formulas" {
   diagnosis = diagnose(shop(["x = bill + hours", "y = 2 * wage", "z = 2 * bill"]))
   expect listed(diagnosis) == ["formula x", "declaration of bill", "declaration of hours"]
+  expect "{diagnosis}" == """
+    explanation 1:
+      formula x: do one of these
+        - multiply `bill` by time / money, as it's money and needs time
+        - multiply `hours` by money / time, as it's time and needs money
+    explanation 2:
+      declaration of bill: it should be time
+    explanation 3:
+      declaration of hours: it should be money
+    likely dimensions:
+      wage: money / time
+      y: money / time
+    """
   expect likely(diagnosis) == ["wage: money / time", "y: money / time"]
 }
 
@@ -77,6 +108,7 @@ test "a wrong declaration explains the conflicts at all its uses" {
   ])
   diagnosis = diagnose(model)
   expect listed(diagnosis) == ["declaration of rate"]
+  expect advice(diagnosis) == ["declaration of rate: it should be 1"]
   expect likely_beyond_shop(diagnosis) == ["down: money", "half: 1", "rate: 1", "up: money"]
   expect "{infer(model).variables[each("rate", "half")]}" == "1 / time"
 }
@@ -96,6 +128,7 @@ fn costs() -> Model {
 test "a helper that's taken as true is the explanation if it takes fewer statements" {
   diagnosis = diagnose(costs())
   expect listed(diagnosis) == ["helper cost"]
+  expect advice(diagnosis) == ["helper cost: multiply `r / t` by time^2"]
   expect likely_beyond_shop(diagnosis) == ["days: time", "fee: money", "rent: money / time"]
 }
 
@@ -105,6 +138,15 @@ test "a helper that's taken as true isn't listed if anything else is as small" {
   diagnosis = diagnose(model)
   expect listed(diagnosis)
     == ["formula bill", "declaration of bill", "declaration of hours", "declaration of wage"]
+  expect advice(diagnosis) == [
+    "formula bill: do one of these",
+    "  - multiply `cost(wage, hours)` by time^2, as it's money / time^2 and needs money",
+    "  - multiply `wage` by time^2, as it's money / time and needs money * time",
+    "  - multiply `hours` by 1 / time^2, as it's time and needs 1 / time",
+    "declaration of bill: it should be money / time^2",
+    "declaration of hours: it should be 1 / time",
+    "declaration of wage: it should be money * time",
+  ]
 }
 
 test "a call that the report leaves unchecked is checked, and a helper in doubt is listed" {
@@ -118,6 +160,10 @@ test "a call that the report leaves unchecked is checked, and a helper in doubt 
 
   diagnosis = diagnose(model)
   expect listed(diagnosis) == ["formula fee", "helper total"]
+  expect advice(diagnosis) == [
+    "formula fee: multiply `2 * wage` by time, as it's money / time and needs money",
+    "helper total: multiply `fee` by time, as it's money / time and needs money",
+  ]
   expect likely_beyond_shop(diagnosis) == ["left: money", "tip: money"]
   expect infer(model).conflicts[0].places
     .any(place => place.is_suspect and place.source == :formula("tip"))
@@ -130,6 +176,10 @@ fn two_slips() -> Model {
 test "two slips are explained together" {
   diagnosis = diagnose(two_slips())
   expect listed(diagnosis) == ["formula due, formula odd"]
+  expect advice(diagnosis) == [
+    "formula due: multiply `hours` by 1 / time, as it's time and needs 1",
+    "formula odd: no one part would mend it",
+  ]
   expect likely_beyond_shop(diagnosis) == ["left: money"]
   expect "{diagnose(two_slips(), most_statements: 1)}" == "more than 1 statement must change"
 }
@@ -159,6 +209,11 @@ test "only the first 20 explanations are listed" {
   diagnosis = diagnose(model)
   expect listed(diagnosis) == List.filled_by(20, n => "formula x{(n + 1).zero_pad(2)}")
   expect diagnosis.has_more
+  for n, line in advice(diagnosis) {
+    right = if n == 0 { "bill" } else { "x{n.zero_pad(2)}" }
+    expect line.ends_with(": multiply `{right}` by time / money, as it's money and needs time")
+  }
+
   expect diagnosis.involved.size == 27
   expect likely(diagnosis) == ["wage: money / time", "y: money / time"]
   expect "{diagnosis}".contains("\nthere are more explanations that are just as good")
@@ -220,4 +275,45 @@ test "a diagnosis refuses the models that a report does, with the same errors" {
   _ = infer(model) catch e { errors.push("{e}") }
   _ = diagnose(model, most_statements: each(0, 3)) catch e { errors.push("{e}") }
   expect errors.size == 2 and errors[0] == errors[1]
+}
+
+// The parts of a formula that would make its right side money.
+fn parts_of(right: Str) -> Text {
+  model = shop(["left = bill - wage * hours", "bill = {right}"])
+  parts = diagnose(model).explanations.filter_map(each => match each.changes {
+    [Change { source: :formula("bill"), remedy: :multiply(found) }] => found
+    else => none
+  })
+
+  parts[0].map(part => "{part.expression} at {part.path} by {part.factor}").join("; ")
+}
+
+test parts_of {
+  "bill - wage"           => "-wage at [1, 1] by time"
+  "sqrt(bill)"            => "sqrt(bill) at [1] by money^(1/2); bill at [1, 0] by money"
+  "bill^(1 + 1)"          => "bill^(1 + 1) at [1] by 1 / money"
+  "pow(bill, 1 + 1)"      => "pow(bill, 1 + 1) at [1] by 1 / money; bill at [1, 0] by 1 / money^(1/2)"
+  "bill * hours^n"        => "hours at [1, 1, 0] by 1 / time"
+  "bill * (wage < hours)" => "hours at [1, 1, 1] by money / time^2"
+}
+
+test "a helper called pow has two parts in a call, like any other" {
+  model = shop(["left = bill - wage * hours", "pow(a, n) := a * n", "bill = pow(wage, 2)"])
+  expect advice(diagnose(model)).has("  - multiply `2` by time, as it's 1 and needs time")
+}
+
+test "a part that could have several dimensions is given just its factor" {
+  model = shop(["left = bill - wage * hours", "x = y + y * hours"])
+  expect advice(diagnose(model)) == [
+    "formula x: do one of these",
+    "  - multiply `y` by time",
+    "  - multiply `y * hours` by 1 / time",
+  ]
+}
+
+test "a helper's factor has to suit every call" {
+  lines = ["left = bill - wage * hours", "f(p) := exp(p)", "a = f(hours)", "b = f(2 * hours)"]
+  expect advice(diagnose(shop(lines)))
+    == ["helper f: multiply `p` by 1 / time, as it's time and needs 1"]
+  expect advice(diagnose(shop(lines + ["c = f(bill)"]))) == ["helper f: no one part would mend it"]
 }

@@ -1,0 +1,103 @@
+// Finds the parts of a formula or helper that would remove a contradiction if they were multiplied
+// by some dimension.
+//
+// One solution serves for all of them. Each part is multiplied by an unknown factor, and one more
+// equation says that the factor is 1. A part would do if leaving out its equation would.
+
+import ./builtins { builtin }
+import ./constant { constant_value }
+import ./constraints { Position, System }
+import ./diagnosis { Mismatch, Part }
+import ./dimension { Dimension }
+import ./elimination { Echelon, Row, eliminate_all }
+import ./expression { Expression }
+import ./form { Form }
+import ./model { Model, Source }
+import ./vector { factor_at, unit }
+import ./verdicts { general_dimension }
+
+// The model has to have a contradiction.
+pub fn parts_to_multiply(model: Model, source: Source) -> List<Part> {
+  tree = model.tree(source)
+  var positions = List<Position>()
+  if source is :helper(_) { positions.push(Position { source }) }
+  add_parts(edit positions, model, tree, Position { source })
+
+  system = System.of_model(model, scaled: positions)
+  equations = system.equations + positions.map(position => unit(system.factor_indexes[position]))
+  echelon = eliminate_all(equations, system.base_count)
+  contradiction = echelon.dependencies.first_where(row => row.is_contradiction())
+    else panic("an explanation needs each of its statements")
+
+  var parts = List<Part>()
+  for at, position in positions {
+    mend = Mend { contradiction, equation: system.equations.size + at }
+    if not mend.works(echelon) { continue }
+    factor = mend.dimension_of(Form.of_index(system.factor_indexes[position]), system, echelon)
+      else panic("if two factors would do then any would, and 1 doesn't")
+
+    now = mend.dimension_of(system.unscaled_forms[position], system, echelon)
+    parts.push(Part {
+      path: position.path,
+      expression: tree.part_at(position.path),
+      factor,
+      mismatch: now.map(has => Mismatch { has, needs: has.times(factor) }),
+    })
+  }
+
+  parts
+}
+
+// Adds the parts inside an expression, each before those inside it.
+fn add_parts(edit parts: List<Position>, model: Model, expression: Expression, position: Position) {
+  has_constant_exponent = is_power(model, expression) and is_constant(expression.child(1))
+  for at in 0..if has_constant_exponent { 1 } else { expression.child_count() } {
+    is_part = match expression {
+      :sum(_) | :call(_, _) => true
+      :compare(_, _, _) => at == 1
+      :power(_, _) => not has_constant_exponent
+      :number(_) | :quantity(_, _) | :variable(_) | :negate(_) | :product(_) | :reciprocal(_) =>
+        false
+    }
+
+    if is_part { parts.push(position.child(at)) }
+    add_parts(edit parts, model, expression.child(at), position.child(at))
+  }
+}
+
+fn is_power(model: Model, expression: Expression) -> Bool {
+  if expression is :call(name, _) {
+    not model.helpers.has(name) and builtin(name)?.behavior == :power
+  } else {
+    expression is :power(_, _)
+  }
+}
+
+fn is_constant(exponent: Expression) -> Bool {
+  value = constant_value(exponent) catch _ { panic("a model with a bad exponent was refused") }
+  value is not none
+}
+
+// Leaving out one equation, by using a contradiction to cancel it from every other row.
+data Mend { contradiction: read Row, equation: Size }
+
+fn Mend.works(self, echelon: Echelon) -> Bool {
+  factor_at(@contradiction.weights, @equation) is not none
+    and not echelon.dependencies.any(row => @applied_to(row).is_contradiction())
+}
+
+fn Mend.applied_to(self, row: Row) -> Row {
+  own = factor_at(row.weights, @equation) else return row
+  others = factor_at(@contradiction.weights, @equation) else panic("the mend was found to work")
+  row.cancel(own, @contradiction, others)
+}
+
+// Returns none unless the form has just one dimension once the equation is left out.
+fn Mend.dimension_of(self, form: Form, system: System, echelon: Echelon) -> Dimension? {
+  // The form is weighed like one more equation, to tell how many times over the row has it.
+  own = system.equations.size + system.factor_indexes.size
+  row = @applied_to(echelon.reduce(Row { terms: form.terms, weights: unit(own) }))
+  if row.terms.any(entry => entry.index >= system.base_count) { return none }
+  times = factor_at(row.weights, own) else panic("no other row has the form's weight")
+  general_dimension(system, Form(row.terms, times.mul(form.denominator)), Map()).fixed
+}
