@@ -39,7 +39,7 @@ fn residue(fraction: Fraction) -> Int {
 }
 
 // The samples' constant exponents have no powers in them, and don't divide by zero.
-fn constant(tree: Expression) -> Int? {
+pub fn constant(tree: Expression) -> Int? {
   var parts = List<Int>()
   for at in 0..tree.child_count() { parts.push(try constant(tree.child(at))) }
   match tree {

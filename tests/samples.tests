@@ -164,6 +164,42 @@ pub fn binding_statements(seed: u64) -> List<Statement> {
   statements
 }
 
+// A product, a sum or a logarithm of two terms, or just the first.
+fn random_pair(edit rng: Rng, names: [Text], helper_count: Size) -> Expression {
+  left = random_term(edit rng, names, helper_count)
+  right = random_term(edit rng, names, helper_count)
+  match rng.below(8) {
+    0 | 1 => :product([left, right])
+    2 => :product([left, :reciprocal(right)])
+    3 | 4 => :sum([left, right])
+    5 => :product([left, :call("log", [right])])
+    else => left
+  }
+}
+
+// A model with more formulas than unknowns, so that it often takes several statements to explain.
+// Its helpers call one another, and most of them aren't binding.
+pub fn crowded_statements(seed: u64) -> List<Statement> {
+  var rng = random.new(seed)
+  var statements = variables[..2 + rng.below(2)].map(name => {
+    declaration(name, Dimension.base(pick(edit rng, ["length", "time"])))
+  })
+
+  helper_count = rng.below(5)
+  for n in 0..helper_count {
+    body = random_pair(edit rng, ["p", "p", "p", "a", "d"], n)
+    statements.push(Statement { source: :helper("f{n}"), parameters: ["p"], tree: body })
+  }
+
+  for n in 0..3 + rng.below(4) {
+    left = Expression.variable(pick(edit rng, variables))
+    right = random_pair(edit rng, variables, helper_count)
+    statements.push(Statement { source: :formula("{n}"), tree: :compare(:equal, left, right) })
+  }
+
+  statements
+}
+
 // A test that calls this is run on a model of each kind.
 pub fn statements_of_each_kind(seed: u64) -> List<Statement> {
   if each(false, true) { binding_statements(seed) } else { random_statements(seed) }

@@ -1,0 +1,96 @@
+// Compares diagnoses with the plain version, on small random models.
+
+import dimensions { Diagnosis, diagnose, infer }
+import ./plain { Statement, calls, exponents_of }
+import ./plain_diagnosis { PlainPart, leaving_out, only_dimension, plain_explanations, plain_parts }
+import ./samples { crowded_statements, model_from, statements_of_each_kind, variables }
+
+// A test that calls this is run on a model of each kind.
+fn sample(seed: u64) -> List<Statement> {
+  if each(false, true) { crowded_statements(seed) } else { statements_of_each_kind(seed) }
+}
+
+test "the best explanations and likely dimensions are those of trying every set" (seed: u64) {
+  statements = sample(seed)
+  model = model_from(statements)
+  best = plain_explanations(statements, infer(model).set_aside, 4)
+  for most in 0..=4 {
+    diagnosis = diagnose(model, most)
+    if best.is_empty() or best[0].size > most {
+      expect diagnosis == Diagnosis { outcome: :needs_more_than(most) }
+      continue
+    }
+
+    expect diagnosis.outcome == if best == [[]] { :nothing_to_change } else { :explained }
+    expect diagnosis.explanations.map(each => each.sources())
+      == best.first_items(20).filter(each => not each.is_empty())
+    expect diagnosis.has_more == (best.size > 20)
+    involved = Set.of(best.flat_map(each => each)).keys().sorted_by(source => "{source}")
+    expect diagnosis.involved == involved
+    rest = leaving_out(statements, involved)
+    expect diagnosis.likely.map((name, dimension) => (name, exponents_of(dimension)))
+      == variables.filter_map(name => only_dimension(rest, name).map(found => (name, found)))
+  }
+}
+
+test "a likely dimension holds whichever best explanation is the right one" (seed: u64) {
+  statements = sample(seed)
+  model = model_from(statements)
+  likely = diagnose(model).likely
+  for explanation in plain_explanations(statements, infer(model).set_aside, 3) {
+    rest = leaving_out(statements, explanation)
+    for name, dimension in likely { expect only_dimension(rest, name) == exponents_of(dimension) }
+  }
+}
+
+test "the changes are those of trying every part" (seed: u64) {
+  statements = sample(seed)
+  for explanation in diagnose(model_from(statements)).explanations {
+    for change in explanation.changes {
+      others = explanation.sources().filter(source => source != change.source)
+      match (change.source, change.remedy) {
+        (:declaration(name), :declare(dimension)) => expect only_dimension(
+          leaving_out(statements, explanation.sources()),
+          name,
+        ) == exponents_of(dimension)
+        (:formula(_) | :helper(_), :multiply(parts)) => expect plain_parts(
+          statements, change.source, others,
+        )
+          == parts.map(part => PlainPart {
+            path: part.path,
+            expression: part.expression,
+            factor: exponents_of(part.factor),
+            has: part.mismatch.map(each => exponents_of(each.has)),
+            needs: part.mismatch.map(each => exponents_of(each.needs)),
+          })
+        else => panic("the remedy is for another kind of statement")
+      }
+    }
+  }
+}
+
+test "the crowded models cover every outcome and remedy, and helpers that helpers call" {
+  samples = List.filled_by(200, seed => crowded_statements(u64(seed)))
+  diagnoses = samples.map(statements => diagnose(model_from(statements), 2))
+  expect diagnoses.count(each => each.outcome == :nothing_to_change) > 5
+  expect diagnoses.count(each => each.outcome == :needs_more_than(2)) > 5
+  expect diagnoses.count(each => each.explanations.any(it => it.changes.size == 2)) > 20
+  changes = diagnoses.flat_map(each => each.explanations).flat_map(each => each.changes)
+  expect changes.count(change => change.remedy is :declare(_)) > 20
+  expect changes.count(change => change.remedy is :multiply([])) > 5
+  expect changes.count(change => {
+    change.source is :helper(_)
+      and change.remedy is :multiply(parts)
+      and parts.any(part => part.mismatch is none)
+  }) > 5
+
+  var inner_count = 0
+  for at, statements in samples {
+    inner_count += diagnoses[at].involved.count(source => {
+      source is :helper(name)
+        and statements.any(each => each.source is :helper(_) and calls(each.tree, name))
+    })
+  }
+
+  expect inner_count > 10
+}
