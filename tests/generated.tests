@@ -1,11 +1,12 @@
 // Compares the package with the plain checker, on small random models.
 
-import dimensions { Dimension, Expression, Relation, Source, infer }
+import dimensions { Dimension, Relation, Source, infer }
 import random
 import ./plain {
   PlainSignature, Statement, calls, check, exponents_of, general_exponents, is_broken,
   list_functions, pure_functions, symbol,
 }
+import ./renaming { renamed, renamed_source, shuffled_names }
 import ./samples {
   binding_statements, calls_broken_helper, model_from, random_dimension, random_statements,
   random_statements_where, statements_of_each_kind, variables,
@@ -227,48 +228,13 @@ test "other labels give the same conflicts and suspects" (seed: u64) {
   expect blame_without_labels(relabeled(statements, edit rng)) == blame_without_labels(statements)
 }
 
-// Any name that isn't a key stays as it is.
-fn new_name(name: Str, names: Map<Text, Text>) -> Text { names.get(name) else name }
-
-fn renamed_tree(tree: Expression, names: Map<Text, Text>) -> Expression {
-  parts = List.filled_by(tree.child_count(), at => renamed_tree(tree.child(at), names))
-  match tree {
-    :number(_) | :quantity(_, _) => tree
-    :variable(name) => :variable(new_name(name, names))
-    :sum(_) => :sum(parts)
-    :negate(_) => :negate(parts[0])
-    :product(_) => :product(parts)
-    :reciprocal(_) => :reciprocal(parts[0])
-    :power(_, _) => :power(parts[0], parts[1])
-    :compare(relation, _, _) => :compare(relation, parts[0], parts[1])
-    :call(name, _) => :call(new_name(name, names), parts)
-  }
-}
-
-fn renamed_source(source: Source, names: Map<Text, Text>) -> Source {
-  match source {
-    :declaration(name) => :declaration(new_name(name, names))
-    :helper(name) => :helper(new_name(name, names))
-    :formula(_) => source
-  }
-}
-
 test "other names give the same known dimensions, and set aside the same statements" (seed: u64) {
   statements = statements_of_each_kind(seed)
   report = infer(model_from(statements))
-  old_names = variables + ["f0", "f1", "f2", "f3", "p", "q"]
   var rng = random.new(seed +% 1)
   for _ in 0..4 {
-    var shuffled = copy old_names
-    rng.shuffle(edit shuffled)
-    var names = Map<Text, Text>()
-    for at, name in old_names { names[name] = shuffled[at] }
-    other = infer(model_from(statements.map(statement => Statement {
-      source: renamed_source(statement.source, names),
-      parameters: statement.parameters.map(name => new_name(name, names)),
-      tree: renamed_tree(statement.tree, names),
-    })))
-
+    names = shuffled_names(edit rng)
+    other = infer(model_from(renamed(statements, names)))
     for name in variables {
       expect other.dimension_of(names[name]) == report.dimension_of(name)
     }

@@ -1,8 +1,10 @@
 // Compares diagnoses with the plain version, on small random models.
 
-import dimensions { Diagnosis, diagnose, infer }
+import dimensions { Change, Diagnosis, Part, diagnose, infer }
+import random
 import ./plain { Statement, calls, exponents_of }
 import ./plain_diagnosis { PlainPart, leaving_out, only_dimension, plain_explanations, plain_parts }
+import ./renaming { renamed, renamed_source, renamed_tree, shuffled_names }
 import ./samples { crowded_statements, model_from, statements_of_each_kind, variables }
 
 // A test that calls this is run on a model of each kind.
@@ -66,6 +68,45 @@ test "the changes are those of trying every part" (seed: u64) {
         else => panic("the remedy is for another kind of statement")
       }
     }
+  }
+}
+
+test "the order of the statements changes nothing in a diagnosis" (seed: u64) {
+  var statements = sample(seed), rng = random.new(seed +% 1)
+  diagnosis = diagnose(model_from(statements))
+  rng.shuffle(edit statements)
+  shuffled = diagnose(model_from(statements))
+  expect shuffled == diagnosis and "{shuffled}" == "{diagnosis}"
+}
+
+fn renamed_change(change: Change, names: Map<Text, Text>) -> Change {
+  source = renamed_source(change.source, names)
+  :multiply(parts) = change.remedy else return Change { ..change, source }
+  Change {
+    source,
+    remedy: :multiply(parts.map(part => Part {
+      ..part,
+      expression: renamed_tree(part.expression, names),
+    })),
+  }
+}
+
+test "names and labels change only the order of a diagnosis" (seed: u64) {
+  statements = sample(seed)
+  var rng = random.new(seed +% 1), names = shuffled_names(edit rng)
+  labels = statements.filter_map(each => if each.source is :formula(label) { label } else { none })
+  for label in labels { names[label] = "{rng.below(100)}.{label}" }
+  diagnosis = diagnose(model_from(statements))
+  other = diagnose(model_from(renamed(statements, names)))
+  expect (other.outcome, other.has_more) == (diagnosis.outcome, diagnosis.has_more)
+  expect other.likely == Map.of_pairs(diagnosis.likely.map((name, likely) => (names[name], likely)))
+  expect Set.of(other.involved)
+    == Set.of(diagnosis.involved.map(each => renamed_source(each, names)))
+  expect other.explanations.size == diagnosis.explanations.size
+  if diagnosis.has_more { return }
+  for explanation in diagnosis.explanations {
+    changes = explanation.changes.map(change => renamed_change(change, names))
+    expect other.explanations.any(each => each.changes == changes.sorted_by(it => "{it.source}"))
   }
 }
 
