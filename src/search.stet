@@ -84,13 +84,26 @@ fn Search.branch(self, group: [Link], open: Set<Size>, size: Size) -> Best? {
     for statement in link.statements { uses.increment(statement) }
   }
 
+  sample = if size == 2 { few_contradictions(group) } else { none }
   for statement in shortest_contradiction(group, open).sorted_by(each => -uses[each]) {
     rest.swap_remove(statement)
+    if sample is some(few) and @best(@without(few, statement), rest, 1) is none { continue }
     others = @best(@without(group, statement), rest, size - 1) else continue
     keep_best(edit found, others.together_with(@candidates[statement].alone))
   }
 
   found
+}
+
+const sample_size = 6
+
+// Most of the time goes on the last two statements, and a few contradictions rule out most pairs.
+// Returns none if the group is too small for that to save time.
+fn few_contradictions(group: [Link]) -> List<Link>? {
+  if group.size <= 2 * sample_size { return none }
+  all = group.filter(link => link.row.is_contradiction())
+  count = min(sample_size, all.size)
+  List.filled_by(count, at => all[at * all.size / count])
 }
 
 // The explanations that have just one statement.

@@ -6,8 +6,8 @@ import ./vectors { positions, sparse }
 const statement_count = 7
 
 // Each equation has two base dimensions and then four unknowns. Most factors are 0.
-fn random_equations(edit rng: random.Rng) -> List<Vector> {
-  List.filled_by(2 + rng.below(10), _ => sparse(List.filled_by(6, _ => {
+fn random_equations(edit rng: random.Rng, count: Size) -> List<Vector> {
+  List.filled_by(count, _ => sparse(List.filled_by(6, _ => {
     if rng.below(3) == 0 { [1, -1, 1, -2][rng.below(4)] } else { 0 }
   })))
 }
@@ -32,8 +32,17 @@ fn random_candidates(edit rng: random.Rng, equation_count: Size) -> Map<Size, Ca
 
 test "the search finds what trying every set of statements does" (seed: u64) {
   var rng = random.new(seed)
-  equations = random_equations(edit rng)
+  is_large = each(false, true)
+  var equations = random_equations(edit rng, if is_large { 24 } else { 2 + rng.below(10) })
   candidates = random_candidates(edit rng, equations.size)
+
+  // So many equations would contradict nearly everywhere, so only those of three statements may.
+  for position, edit equation in equations {
+    if is_large and not [1, 3, 6].any(wrong => candidates[wrong].equations.has(position)) {
+      equation.retain(entry => entry.index >= 2)
+    }
+  }
+
   var expected: Best? = none
   for mask in 0..1 << statement_count {
     var best = Best.nothing(), gone = Set<Size>()

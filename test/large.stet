@@ -1,7 +1,7 @@
 // Runs large models whose true dimensions are known, and prints how long each takes. An argument
 // sets the number of formulas.
 
-import dimensions { Dimension, Fraction, Model, Source, infer }
+import dimensions { Dimension, Fraction, Model, Source, diagnose, infer }
 import random { Rng }
 
 const bases: List<Text> = ["length", "mass", "money", "time"]
@@ -119,6 +119,79 @@ fn nested_helpers(count: Size) -> Sample {
   sample
 }
 
+// Each formula multiplies or divides two of the 12 variables before it. Only the last 40 add a
+// second term, so every contradiction runs through much of the model. A slip swaps * and /.
+fn checked_at_the_end(count: Size, slip_count: Size) -> Sample {
+  var rng = random.new(5)
+  var sample = declared_sample(edit rng)
+  slips = List.filled_by(slip_count, at => declared_count + (at + 1) * count / (2 * slip_count))
+  for n in declared_count..declared_count + count {
+    picks = List.filled_by(3, _ => n - 1 - rng.below(declared_count))
+    (a, b, c) = (sample.truth[picks[0]], sample.truth[picks[1]], sample.truth[picks[2]])
+    is_product = rng.below(2) == 0
+    dimension = if is_product { a.times(b) } else { a.per(b) }
+    operator = if is_product == slips.has(n) { "/" } else { "*" }
+    is_checked = n >= declared_count + count - 40
+    extra = if is_checked { " + 3 [{dimension.per(c)}] * v{picks[2]}" } else { "" }
+    sample.model.add_formula("f{n}", "v{n} = v{picks[0]} {operator} v{picks[1]}{extra}")
+    sample.truth.push(dimension)
+    if slips.has(n) { sample.wrong_formulas.push(:formula("f{n}")) }
+  }
+
+  sample
+}
+
+// Three balances grow by one rate, month by month, and each ends in the wrong dimension. Any
+// formula of each would explain that.
+fn three_chains(count: Size) -> Sample {
+  var sample = Sample { model: Model(["money", "time"]), truth: [] }
+  sample.model.declare("rate", "1")
+  for chain in ["a", "b", "c"] {
+    sample.model.declare("{chain}0", "money")
+    sample.model.declare("{chain}{count / 3}", "time")
+    for n in 1..=count / 3 {
+      sample.model.add_formula("{chain}{n}", "{chain}{n} = {chain}{n - 1} * (1 + rate)")
+    }
+
+    sample.wrong_formulas.push(:formula("{chain}{count / 3}"))
+  }
+
+  sample
+}
+
+// The slips are an explanation, so the best ones are no larger. If they're no smaller either, the
+// slips are among them, and every likely dimension is the true one.
+fn run_diagnosis(title: Str, sample: Sample) {
+  start = Clock.monotonic()
+  diagnosis = diagnose(sample.model)
+  elapsed = Clock.monotonic() - start
+  slips = sample.wrong_formulas
+  size = diagnosis.explanations.first()?.changes.size
+  if slips.size <= 3 and not (size is some(found) and found <= slips.size) {
+    fail WrongAnswer { reason: "{title}: the slips are a better explanation" }
+  }
+
+  if size == slips.size {
+    if not slips.all(source => diagnosis.involved.has(source)) {
+      fail WrongAnswer { reason: "{title}: the slips aren't among the best explanations" }
+    }
+
+    for n, expected in sample.truth {
+      if diagnosis.likely.get("v{n}") is some(found) and found != expected {
+        fail WrongAnswer { reason: "{title}: v{n} isn't {found}" }
+      }
+    }
+  }
+
+  if elapsed > 10s {
+    fail WrongAnswer { reason: "{title}: the diagnosis took {elapsed}" }
+  }
+
+  outcome =
+    size.map(found => "{diagnosis.explanations.size} listed, of size {found}") else "{diagnosis}"
+  Console.print("diagnosis of {title}: {outcome}, in {elapsed.ms()} ms")
+}
+
 fn run(title: Str, sample: Sample) {
   start = Clock.monotonic()
   report = infer(sample.model)
@@ -157,4 +230,11 @@ fn main() {
   run("pairwise sums", pairwise_sums(count))
   run("nested helpers", nested_helpers(count))
   run("simultaneous", simultaneous(count))
+  run_diagnosis("three mistakes", spreadsheet(count, count, count / 3))
+  run_diagnosis("three deep mistakes", spreadsheet(count, 12, count / 3))
+  run_diagnosis("all mistakes", spreadsheet(count, count, 1))
+  run_diagnosis("three slips found at the end", checked_at_the_end(count, 3))
+  run_diagnosis("six slips found at the end", checked_at_the_end(count, 6))
+  run_diagnosis("three chains", three_chains(count))
+  run_diagnosis("nested helpers", nested_helpers(count))
 }
