@@ -4,12 +4,16 @@ import ./best { most_listed }
 import ./diagnosis { Change, Diagnosis, Explanation, Remedy }
 import ./dimension { Dimension }
 import ./explanations { explain }
-import ./inference { infer }
+import ./inference { can_hold, infer }
 import ./model { Model, ModelError, Source }
 import ./parts { parts_to_multiply }
 import ./report { Report }
 
 pub fn diagnose(model: Model, most_statements: Size) -> Diagnosis fails ModelError {
+  claim if succeeds {
+    every listed in result.explanations { works(model, listed) }
+  }
+
   report = infer(model)
   if report.conflicts.is_empty() {
     return Diagnosis { outcome: :nothing_to_change, likely: known_dimensions(report) }
@@ -32,14 +36,33 @@ pub fn diagnose(model: Model, most_statements: Size) -> Diagnosis fails ModelErr
 }
 
 fn explanation(model: Model, sources: [Source]) -> Explanation {
-  Explanation {
+  claim if succeeds { works(model, result) }
+
+  found = Explanation {
     changes: sources.map(source => {
-      Change {
-        source,
-        remedy: remedy(model.without(sources.filter(other => other != source)), source),
-      }
+      rest = model.without(sources.filter(other => other != source))
+      Change { source, remedy: remedy(rest, source) }
     }),
   }
+
+  if not works(model, found) { panic("each explanation and change leaves no contradiction") }
+  found
+}
+
+// Tries an explanation and each of its changes on the model itself, so nothing here trusts the
+// search. Each change is made with the explanation's other statements left out.
+pub fn works(model: Model, explanation: Explanation) -> Bool {
+  sources = explanation.sources()
+  can_hold(model.without(sources)) and explanation.changes.all(change => {
+    rest = model.without(sources.filter(other => other != change.source))
+    match (change.source, change.remedy) {
+      (:declaration(variable), :declare(dimension)) =>
+        can_hold(rest.redeclared(variable, dimension))
+      (:formula(_) | :helper(_), :multiply(parts)) =>
+        parts.all(part => can_hold(rest.multiplied(change.source, part.path, part.factor)))
+      else => false
+    }
+  })
 }
 
 // The model has a contradiction, and leaving out this statement removes it.

@@ -45,10 +45,13 @@ fn explain_among(model: Model, open: Map<Source, Ranking>, most: Size) -> Best? 
   var found: Best? = none, rest = copy open
   for helper in unsure {
     ranking = rest.swap_remove(helper) else panic("an unsure helper is open")
+
+    // allow(may-not-terminate): each call has fewer open statements than its caller.
     others = explain_among(model.without([helper]), rest, (found?.size else most) - 1) else continue
     keep_best(edit found, others.together_with(ranking.alone))
   }
 
+  // allow(may-not-terminate): `unsure` isn't empty, so this one does too.
   if explain_among(model, rest, found?.size else most) is some(best) { keep_best(edit found, best) }
   found
 }

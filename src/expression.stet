@@ -80,6 +80,26 @@ internal fn Expression.part_at(self, path: [Size]) -> Expression {
   @child(at).part_at(path[1..])
 }
 
+// Multiplies the part at the end of this path by a number of the given dimension.
+internal fn Expression.multiply_at(edit self, path: [Size], factor: Dimension) {
+  [at, ..] = path else {
+    self = :product([:quantity(Fraction(1), copy factor), self])
+    return
+  }
+
+  match edit self {
+    :number(_) | :quantity(_, _) | :variable(_) => panic("a leaf has no children")
+    :negate(inner) | :reciprocal(inner) => inner.multiply_at(path[1..], factor)
+    :power(left, right) | :compare(_, left, right) => if at == 0 {
+      left.multiply_at(path[1..], factor)
+    } else {
+      right.multiply_at(path[1..], factor)
+    }
+    :sum(children) | :product(children) | :call(_, children) =>
+      children[at].multiply_at(path[1..], factor)
+  }
+}
+
 // A key to put expressions in order by. Unlike their text, it tells apart trees such as a sum of
 // one term and that term.
 internal fn Expression.sort_key(self) -> List<(Text, Size)> {

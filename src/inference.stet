@@ -61,6 +61,16 @@ pub fn infer(model: Model) -> Report fails ModelError {
   }
 }
 
+// Whether the model has no contradiction, which is quicker to find than its report.
+pub fn can_hold(model: Model) -> Bool {
+  claim if result {
+    System.of_model(model) returns walked and is_solvable(walked, [], [])
+  }
+
+  system = System.of_model(model) catch _ { return false }
+  not eliminate_without(system, []).has_contradiction()
+}
+
 fn eliminate_without(system: System, set_aside: [Source]) -> Echelon {
   claim avoids(system, result, set_aside) and leaves_free(system, result, [])
   claim every open: List<Text> {

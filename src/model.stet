@@ -156,6 +156,25 @@ internal fn Model.without(self, left_out: [Source]) -> Model {
   rest
 }
 
+// The model with a declaration changed.
+internal fn Model.redeclared(self, variable: Str, dimension: Dimension) -> Model {
+  var changed = copy self
+  changed.declarations[variable] = dimension
+  changed
+}
+
+// The model with one part of a formula or helper multiplied by a number of the given dimension.
+internal fn Model.multiplied(self, source: Source, path: [Size], factor: Dimension) -> Model {
+  var changed = copy self
+  match source {
+    :declaration(_) => panic("a declaration has no parts")
+    :formula(label) => changed.formulas[label].multiply_at(path, factor)
+    :helper(name) => changed.helpers[name].body.multiply_at(path, factor)
+  }
+
+  changed
+}
+
 // Replacing a statement would let the order decide which one counts. Repeating one is harmless.
 fn add_named<T: Equal + Owned>(
   edit statements: Map<Text, T>,

@@ -8,13 +8,13 @@ import ./builtins { builtin }
 import ./constant { constant_value }
 import ./constraints { Position, System }
 import ./diagnosis { Mismatch, Part }
-import ./dimension { Dimension }
+import ./dimension { Dimension, Power }
 import ./elimination { Echelon, Row, eliminate_all }
 import ./expression { Expression }
 import ./form { Form }
+import ./fraction { Fraction }
 import ./model { Model, Source }
 import ./vector { factor_at, unit }
-import ./verdicts { general_dimension }
 
 // The model has to have a contradiction.
 pub fn parts_to_multiply(model: Model, source: Source) -> List<Part> {
@@ -99,5 +99,9 @@ fn Mend.dimension_of(self, form: Form, system: System, echelon: Echelon) -> Dime
   row = @applied_to(echelon.reduce(Row { terms: form.terms, weights: unit(own) }))
   if row.terms.any(entry => entry.index >= system.base_count) { return none }
   times = factor_at(row.weights, own) else panic("no other row has the form's weight")
-  general_dimension(system, Form(row.terms, times.mul(form.denominator)), Map()).fixed
+  denominator = times.mul(form.denominator)
+  Dimension.product(row.terms.map(entry => Power {
+    name: system.names[entry.index],
+    exponent: Fraction.from_big(entry.factor, denominator),
+  }))
 }

@@ -59,6 +59,7 @@ fn Search.best(self, links: [Link], open: Set<Size>, most: Size) -> Best? {
   floors = groups.map(group => fewest_needed(group, open))
   var spare = most - floors.sum(), found = Best.nothing()
   for at, group in groups {
+    // allow(may-not-terminate): `branch` calls back with a smaller `most`.
     best = try @smallest(group, open, floors[at], floors[at] + spare)
     spare -= best.size - floors[at]
     found = found.together_with(best)
