@@ -1,9 +1,11 @@
 // From a model to its diagnosis.
 
 import ./best { most_listed }
+import ./constraints { System }
 import ./diagnosis { Change, Diagnosis, Explanation, Remedy }
 import ./dimension { Dimension }
 import ./explanations { explain }
+import ./guarantees { is_right, settles }
 import ./inference { can_hold, infer }
 import ./model { Model, ModelError, Source }
 import ./parts { parts_to_multiply }
@@ -12,6 +14,14 @@ import ./report { Report }
 pub fn diagnose(model: Model, most_statements: Size) -> Diagnosis fails ModelError {
   claim if succeeds {
     every listed in result.explanations { works(model, listed) }
+  }
+
+  claim if succeeds and result.outcome is :nothing_to_change {
+    if System.of_model(model) returns whole { settles(whole, result.likely) }
+  }
+
+  claim if succeeds and result.outcome is :explained {
+    if System.of_model(model.without(result.involved)) returns rest { settles(rest, result.likely) }
   }
 
   report = infer(model)
@@ -75,7 +85,14 @@ fn remedy(model: Model, source: Source) -> Remedy {
 }
 
 fn known_dimensions(report: Report) -> Map<Text, Dimension> {
-  if not report.conflicts.is_empty() { panic("an explanation leaves no contradiction") }
+  claim every system: System {
+    if is_right(system, report) { settles(system, result) }
+  }
+
+  if not report.conflicts.is_empty() or not report.set_aside.is_empty() {
+    panic("leaving out an explanation leaves no contradiction")
+  }
+
   var known = Map<Text, Dimension>()
   for name, verdict in report.variables {
     if verdict is :known(dimension) { known[name] = dimension }

@@ -1,6 +1,6 @@
-// What a report means, in terms of the model's equations. `infer` claims `is_right`, and nothing
-// here runs. certificate.stet says how `values` stands for a way to give dimensions to the
-// unknowns.
+// What a report means, in terms of the model's equations. `infer` claims `is_right`, `diagnose`
+// claims `settles`, and nothing here runs. certificate.stet says how `values` stands for a way to
+// give dimensions to the unknowns.
 
 import ./certificate { is_along }
 import ./constraints { Origin, System }
@@ -103,6 +103,16 @@ pub spec fn is_only_dimension(
         }
       }
     }
+}
+
+// Whether the whole system has a solution, and each of these variables has this dimension in every
+// one.
+pub spec fn settles(system: System, dimensions: Map<Text, Dimension>) -> Bool {
+  is_solvable(system, [], []) and every name, dimension in dimensions {
+    any variable in system.base_count..system.names.size {
+      system.names[variable] == name and is_only_dimension(system, [], variable, dimension)
+    }
+  }
 }
 
 // Whether the variable equals the form in every solution.
