@@ -317,3 +317,8 @@ test "a helper's factor has to suit every call" {
     == ["helper f: multiply `p` by 1 / time, as it's time and needs 1"]
   expect advice(diagnose(shop(lines + ["c = f(bill)"]))) == ["helper f: no one part would mend it"]
 }
+
+test "two slips that agree are put down to a declaration" {
+  expect listed(diagnose(shop(["x = bill + hours", "y = bill - hours"])))
+    == ["declaration of bill", "declaration of hours"]
+}
