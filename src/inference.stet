@@ -38,6 +38,7 @@ pub fn infer(model: Model) -> Report fails ModelError {
     panic("every contradiction involves a statement that was set aside")
   }
 
+  // That check is why the statements that are left can all hold.
   prove is_solvable(system, set_aside, [])
   prove avoids(system, echelon, set_aside)
   echelon.solve_below(system.names.size)

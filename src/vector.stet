@@ -63,7 +63,10 @@ pub fn combine(p: Integer, a: [Entry], q: Integer, b: [Entry]) -> Vector {
       }
     }
 
+    // A pass takes the next entry of a,
     proof scaled_total_grows(p, a, i)
+
+    // or of b, or of both.
     proof scaled_total_grows(q, b, j)
     if j == b.size or (i < a.size and a[i].index < b[j].index) {
       push(edit combined, a[i].index, p.mul(a[i].factor))
