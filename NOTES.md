@@ -15,6 +15,8 @@ None.
 9. Leaving out an explanation that a diagnosis lists really leaves no contradiction, no smaller set would, and each change that I'm offered really works as described.
 10. A likely dimension holds whichever best explanation is the right one.
 11. The order of my statements changes nothing in a diagnosis. Names and labels change only the order of what's listed, and so which 20 explanations are shown.
+12. An input's value never causes a conflict, and never gives any variable a dimension. The formula that gives it is never in a conflict or an explanation, and is never set aside.
+13. A model with no inputs gets the report and diagnosis that it would if there were no rules for inputs.
 
 ## Other rules
 - A report believes no formula of a contradiction, even if it has the majority on its side.
@@ -24,8 +26,11 @@ None.
 - There can be exponentially many conflicts, so the report aims at one for each mistake. Leaving out all of their suspects leaves no contradiction among the places that are checked. If leaving out one place would do that, there's one conflict, and its suspects are all such places. What's taken as true is never left out, and is never a suspect.
 - Names may decide which variables are asked for, and so whether an open variable is undetermined or disputed. They may also decide which conflicts are listed, where there's a choice.
 - A conflict lists its formulas in order of label, and of two formulas that say just the same, it may name either. Labels change nothing else in a report, so they can be line numbers.
-- The variables to declare are a smallest set that would settle all the others. They're chosen first from those that no formula `x = ...` works out, and then by name.
-- `price = 12` makes price pure. A dimension belongs to the number just before it, so `1/3 [time]` is 1 / time.
+- The variables to declare are a smallest set that would settle all the others. They're chosen first from the inputs, and then from the rest. Within each, those that no formula `x = ...` works out come first, and then they go by name. Giving an input its value doesn't count as working it out. So an input isn't asked for if other inputs would settle it: with `fee = 5`, `tip = 2` and `total = fee + tip`, only fee is.
+- A variable is an input even if it's given several values, or another formula works it out too. `x = 0` makes x an input, like any other value.
+- An input's value isn't worked out, so `x = 1/0` and `x = 2^0.5` are both accepted. A constant exponent in it is, so `x = 2^(1/0)` is an error.
+- In a tree, an empty sum or product is a plain number. An input has to be the left side itself, and not a sum or product of one term.
+- A dimension belongs to the number just before it, so `1/3 [time]` is 1 / time.
 - A constant exponent is numbers joined by `+ - * /` and whole powers. Anything else counts as a variable exponent, even `sqrt(4)`, or a helper's parameter that's always passed a number. So with `power(p, n) := p^n`, `power(side, 2)` makes side pure, or is a conflict. A constant exponent that divides by zero is an error.
 - A recursive helper is refused with an error.
 - A name in text can't have combining marks, so `x̄` and many words in Hindi or Thai are syntax errors, and need a tree.
