@@ -53,6 +53,10 @@ pub type System {
   pub readonly factor_indexes: Map<Position, Size> = Map(),
   pub readonly unscaled_forms: Map<Position, Form> = Map(),
 
+  // The formulas that just give an input its value. They require nothing, but are walked like any
+  // other, since a bad exponent in one is still an error.
+  pub readonly value_formulas: Set<Source>,
+
   // The parameters of the helper whose body is being walked.
   parameter_indexes: Map<Text, Size> = Map(),
   base_indexes: Map<Text, Size>,
@@ -74,6 +78,7 @@ pub fn System.of_model(model: Model, scaled: [Position] = []) -> System fails Mo
   var system = System {
     names: model.bases + variables,
     base_count: model.bases.size,
+    value_formulas: value_formulas(model),
     base_indexes: numbered(model.bases, 0),
     variable_indexes: numbered(variables, model.bases.size),
     next_index: model.bases.size + variables.size,
@@ -97,6 +102,15 @@ pub fn System.of_model(model: Model, scaled: [Position] = []) -> System fails Mo
   }
 
   system
+}
+
+fn value_formulas(model: Model) -> Set<Source> {
+  var sources = Set<Source>()
+  for label, formula in model.formulas {
+    if formula.gives_value() { sources.add(:formula(label)) }
+  }
+
+  sources
 }
 
 // The order of the equations decides which conflicts are listed. So it comes from what the formulas
@@ -305,6 +319,7 @@ fn System.walk_helper_call(edit self, name: Str, call: Expression, position: Pos
 }
 
 fn System.equate(edit self, left: Form, right: Form, position: Position, rule: Rule) {
+  if @value_formulas.has(position.source) { return }
   @equations.push(left.equation_with(right))
   @origins.push(Origin { source: position.source, path: position.path, rule })
 }

@@ -74,6 +74,21 @@ internal fn Expression.each_part(self, visit: fn(Expression)) {
   for at in 0..@child_count() { @child(at).each_part(visit) }
 }
 
+// Whether a whole formula, such as `price = 12`, just gives an input its value.
+internal fn Expression.gives_value(self) -> Bool {
+  self is :compare(:equal, :variable(_), value) and value.is_plain_numbers()
+}
+
+fn Expression.is_plain_numbers(self) -> Bool {
+  match self {
+    :number(_) => true
+    :negate(inner) | :reciprocal(inner) => inner.is_plain_numbers()
+    :power(base, exponent) => base.is_plain_numbers() and exponent.is_plain_numbers()
+    :sum(children) | :product(children) => children.all(child => child.is_plain_numbers())
+    :quantity(_, _) | :variable(_) | :compare(_, _, _) | :call(_, _) => false
+  }
+}
+
 // Returns the part that's reached by taking each of these children in turn.
 internal fn Expression.part_at(self, path: [Size]) -> Expression {
   [at, ..] = path else return self

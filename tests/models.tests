@@ -5,7 +5,7 @@ import dimensions { Model, Report, infer }
 // A line is a declaration such as `x: length`, a helper such as `f(a, b) := a * b`, or else a
 // formula, which is its own label.
 pub fn model_of(lines: [Str]) -> Model {
-  var model = Model(["length", "mass", "money", "time"])
+  var model = Model(["item", "length", "mass", "money", "time"])
   for line in lines {
     if line.cut_text(" := ") is (head, some(body)) {
       (name, rest) = head.trim_suffix(")").cut('(')

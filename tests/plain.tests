@@ -166,6 +166,14 @@ pub fn calls(tree: Expression, function: Str) -> Bool {
   List.filled_by(tree.child_count(), at => at).any(at => calls(tree.child(at), function))
 }
 
+// The variable that a statement gives a value, going by how its right side is written.
+pub fn input_of(statement: Statement) -> Text? {
+  (:formula(_), :compare(:equal, :variable(name), right)) =
+    (statement.source, statement.tree) else return none
+
+  if "{right}".bytes.all(byte => "0123456789.+-*/^() ".has(byte)) { name } else { none }
+}
+
 pub fn can_all_hold(requirements: [Requirement]) -> Bool {
   var checker = check([])
   for requirement in requirements { _ = checker.equate(requirement.product, Map()) }
@@ -173,6 +181,11 @@ pub fn can_all_hold(requirements: [Requirement]) -> Bool {
 }
 
 fn Checker.add(edit self, statement: Statement) {
+  if input_of(statement) is some(name) {
+    @variables.push_unique(name)
+    return
+  }
+
   var arguments = Map<Text, Exponents>()
   for name in statement.parameters { arguments[name] = @unknown() }
   _ = @measure(statement.tree, Spot { source: statement.source }, arguments)

@@ -104,7 +104,7 @@ test "a contradiction is found on either side of any comparison" {
 
 test "a number is pure, unless a dimension comes just after it" {
   (formula, expected) = each(
-    ("x = 12", "1"),
+    ("12 = x", "1"),
     ("x = 12 [money]", "money"),
     ("x = 1/3 [time]", "1 / time"),
     ("x = 1 [time] / 3", "time"),
