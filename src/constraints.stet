@@ -119,13 +119,17 @@ fn labels_by_content(model: Model) -> List<Text> {
   model.formulas.map((label, formula) => (formula.sort_key(), label)).sorted().map(each => each.1)
 }
 
-// A user would rather declare an input than a variable that a formula `x = ...` works out.
+// A user would rather declare an input than any other variable, and would rather not declare one
+// that a formula `x = ...` works out.
 fn variables_to_leave_free_first(model: Model) -> List<Text> {
   claim result.all_distinct(name => name)
 
-  var variables = Set.of(model.declarations.keys()), outputs = Set<Text>()
+  var variables = Set.of(model.declarations.keys()), inputs = Set<Text>(), outputs = Set<Text>()
   for _, formula in model.formulas {
-    if formula is :compare(:equal, :variable(name), _) { outputs.add(name) }
+    if formula is :compare(:equal, :variable(name), _) {
+      if formula.gives_value() { inputs.add(name) } else { outputs.add(name) }
+    }
+
     formula.each_part(part => if part is :variable(name) { variables.add(name) })
   }
 
@@ -135,7 +139,7 @@ fn variables_to_leave_free_first(model: Model) -> List<Text> {
     })
   }
 
-  variables.keys().sorted_by(name => (outputs.has(name), name[..]))
+  variables.keys().sorted_by(name => (not inputs.has(name), outputs.has(name), name[..]))
 }
 
 fn numbered(names: [Text], first: Size) -> Map<Text, Size> {

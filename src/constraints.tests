@@ -17,7 +17,7 @@ test "a logarithm needs a pure argument" {
   expect system_of("log(x / y)").equations == [sparse([0, 1, -1])]
 }
 
-test "inputs are numbered before the variables that formulas work out" {
+test "the variables that formulas work out are numbered last" {
   expect system_of("a = c * b").names == ["length", "b", "c", "a"]
 }
 

@@ -124,3 +124,24 @@ test "a value is no part of an explanation, as a pure number would be" {
   expect diagnosis.explanations.all(each => each.changes.size == 2)
   expect diagnosis == diagnose(model_of(lines))
 }
+
+test "the report asks for the inputs, and not for what's worked out from them" {
+  expect "{report_of(["price = 12", "sold = 300", "amount = price * sold"])}" == """
+    amount: undetermined, dim(price) * dim(sold)
+    price: undetermined, dim(price)
+    sold: undetermined, dim(sold)
+    needs a declaration: price, sold
+    """
+}
+
+fn asked_for(lines: [Str]) -> Text { report_of(lines).needs_declaration.join(", ") }
+
+test asked_for {
+  ["price = 12", "2 * price = amount"]                                => "price"
+  ["price = 0", "amount <= price"]                                    => "price"
+  ["price = 12", "price = 2 * cost"]                                  => "price"
+  ["price = 12", "price = 13", "amount = price * count"]              => "count, price"
+  ["amount = 0", "price = 12", "sold = 300", "amount = price * sold"] => "price, sold"
+  ["fee = 5", "tip = 2", "total = fee + tip"]                         => "fee"
+  ["bill: money", "price = 12", "sold = 300", "bill = price * sold"]  => "price"
+}

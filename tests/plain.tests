@@ -191,21 +191,25 @@ fn Checker.add(edit self, statement: Statement) {
   _ = @measure(statement.tree, Spot { source: statement.source }, arguments)
 }
 
-// A product is solved for its symbol that ranks highest. So what's left free is, by preference, a
-// variable that no formula `x = ...` works out, and then the first by name or position.
+// A product is solved for its symbol that ranks highest. So what's left free is, by preference, an
+// input, then a variable that no formula `x = ...` works out, and then the first by name or
+// position.
 fn Checker.rank(self, name: Str) -> (Int, Text) {
+  is_input = @statements.any(each => input_of(each) is some(input) and input == name)
   is_output = @statements.any(each => {
     each.source is :formula(_)
       and each.tree is :compare(:equal, :variable(left), _)
       and left == name
+      and input_of(each) is none
   })
 
   kind = match name[0] {
     '~' => 0
-    '\'' => 3
-    '=' => 4
-    '#' => 5
-    else => if is_output { 2 } else { 1 }
+    '\'' => 5
+    '=' => 6
+    '#' => 7
+    _ if is_input => if is_output { 2 } else { 1 }
+    else => if is_output { 4 } else { 3 }
   }
 
   (kind, name)
