@@ -200,9 +200,31 @@ pub fn crowded_statements(seed: u64) -> List<Statement> {
   statements
 }
 
-// A test that calls this is run on a model of each kind.
+// Plain numbers, joined by any of the operators. No exponent divides by zero.
+pub fn random_value(edit rng: Rng, depth: Int = 2) -> Expression {
+  if depth == 0 or rng.below(3) == 0 { return :number(random_fraction(edit rng)) }
+  (left, right) = (random_value(edit rng, depth - 1), random_value(edit rng, depth - 1))
+  match rng.below(4) {
+    0 => :sum([left, :negate(right)])
+    1 => :product([left, :reciprocal(right)])
+    2 => :power(left, :number(random_fraction(edit rng)))
+    else => :negate(left)
+  }
+}
+
+// A few formulas that give variables their values. A variable may get more than one.
+pub fn value_statements(seed: u64) -> List<Statement> {
+  var rng = random.new(~seed)
+  List.filled_by(1 + rng.below(3), n => Statement {
+    source: :formula("value {n}"),
+    tree: :compare(:equal, :variable(pick(edit rng, variables)), random_value(edit rng)),
+  })
+}
+
+// A test that calls this is run on a model of each kind, with and without values for its inputs.
 pub fn statements_of_each_kind(seed: u64) -> List<Statement> {
-  if each(false, true) { binding_statements(seed) } else { random_statements(seed) }
+  statements = if each(false, true) { binding_statements(seed) } else { random_statements(seed) }
+  if each(false, true) { statements + value_statements(seed) } else { statements }
 }
 
 pub fn calls_broken_helper(statements: [Statement]) -> Bool {
