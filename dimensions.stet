@@ -63,6 +63,8 @@ pub fn infer(statements: Model) -> Report fails ModelError {
     succeeds and guarantees.is_right(system, result)
   }
 
+  claim if succeeds { guarantees.lists_no_value(statements, result) }
+
   inference.infer(statements)
 }
 

@@ -64,6 +64,7 @@ pub type System {
   next_index: Size,
 }
   claim @origins.size == @equations.size and every equation in @equations { is_sparse(equation) }
+  claim every origin in @origins { not @value_formulas.has(origin.source) }
 
   // The bases are in order of name, and no two variables share one.
   claim @base_count <= @names.size
@@ -74,6 +75,11 @@ pub type System {
 
 // The expression at each `scaled` position is multiplied by an unknown of its own.
 pub fn System.of_model(model: Model, scaled: [Position] = []) -> System fails ModelError {
+  // An input's value says nothing about any dimension.
+  claim if succeeds {
+    every origin in result.origins { not model.gives_value_in(origin.source) }
+  }
+
   variables = variables_to_leave_free_first(model)
   var system = System {
     names: model.bases + variables,
@@ -105,8 +111,15 @@ pub fn System.of_model(model: Model, scaled: [Position] = []) -> System fails Mo
 }
 
 fn value_formulas(model: Model) -> Set<Source> {
+  claim every source: Source { result.has(source) == model.gives_value_in(source) }
+
   var sources = Set<Source>()
   for label, formula in model.formulas {
+    invariant every source: Source {
+      sources.has(source)
+        == (model.gives_value_in(source) and source is :formula(done) and not _rest.has(done))
+    }
+
     if formula.gives_value() { sources.add(:formula(label)) }
   }
 

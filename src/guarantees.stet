@@ -7,7 +7,7 @@ import ./constraints { Origin, System }
 import ./dimension { Dimension, Power }
 import ./elimination { Scaled }
 import ./form { Form }
-import ./model { Source }
+import ./model { Model, Source }
 import ./report { GeneralDimension, Place, Report, Verdict }
 import ./vector { Entry, Values, total, value_at }
 
@@ -25,6 +25,13 @@ pub spec fn is_right(system: System, report: Report) -> Bool {
       waits_only_for(verdict, report.needs_declaration)
         and (verdict is not :disputed or not report.conflicts.is_empty())
     }
+}
+
+// Whether no conflict has a place in a formula that gives an input its value.
+pub spec fn lists_no_value(model: Model, report: Report) -> Bool {
+  every conflict in report.conflicts {
+    every place in conflict.places { not model.gives_value_in(place.source) }
+  }
 }
 
 // Whether an undetermined variable depends on at least one of these, and on no other.

@@ -11,7 +11,7 @@ import ./contradictions { Contradiction }
 import ./elimination { Echelon, eliminate }
 import ./expression { Expression }
 import ./form { Form }
-import ./guarantees { are_contradictory, is_at, is_right, is_solvable }
+import ./guarantees { are_contradictory, is_at, is_right, is_solvable, lists_no_value }
 import ./helpers { Scheme }
 import ./model { Model, ModelError, Source }
 import ./ordering { nearest_first }
@@ -22,6 +22,7 @@ import ./verdicts {
 
 pub fn infer(model: Model) -> Report fails ModelError {
   claim if System.of_model(model) returns walked { succeeds and is_right(walked, result) }
+  claim if succeeds { lists_no_value(model, result) }
 
   system = System.of_model(model)
   var echelon = eliminate_without(system, [])

@@ -142,6 +142,11 @@ internal fn Model.tree(self, source: Source) -> Expression {
   }
 }
 
+// Whether the statement is a formula that just gives an input its value.
+internal spec fn Model.gives_value_in(self, source: Source) -> Bool {
+  source is :formula(label) and @formulas.get(label) is some(formula) and formula.gives_value()
+}
+
 // The model with some of its statements left out. A helper can still be called, but its body is 0,
 // which takes and gives any dimensions.
 internal fn Model.without(self, left_out: [Source]) -> Model {
