@@ -159,6 +159,16 @@ fn three_chains(count: Size) -> Sample {
   sample
 }
 
+// Gives every variable a value, which should change no answer.
+fn with_values(take original: Sample) -> Sample {
+  var sample = original
+  for n in 0..sample.truth.size {
+    sample.model.add_formula("value{n}", "v{n} = {n} / 100 + 2^0.5")
+  }
+
+  sample
+}
+
 // The slips are an explanation, so the best ones are no larger. If they're no smaller either, the
 // slips are among them, and every likely dimension is the true one.
 fn run_diagnosis(title: Str, sample: Sample) {
@@ -224,6 +234,7 @@ fn main() {
   count = Size(Env.args().first()?.to_int() else 200)
   run("spreadsheet", spreadsheet(count, count, none))
   run("deep spreadsheet", spreadsheet(count, 12, none))
+  run("spreadsheet with values", with_values(spreadsheet(count, count, none)))
   run("one mistake", spreadsheet(count, count, count))
   run("five mistakes", spreadsheet(count, count, count / 5))
   run("all mistakes", spreadsheet(count, count, 1))
@@ -231,6 +242,7 @@ fn main() {
   run("nested helpers", nested_helpers(count))
   run("simultaneous", simultaneous(count))
   run_diagnosis("three mistakes", spreadsheet(count, count, count / 3))
+  run_diagnosis("three mistakes with values", with_values(spreadsheet(count, count, count / 3)))
   run_diagnosis("three deep mistakes", spreadsheet(count, 12, count / 3))
   run_diagnosis("all mistakes", spreadsheet(count, count, 1))
   run_diagnosis("three slips found at the end", checked_at_the_end(count, 3))
