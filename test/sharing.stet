@@ -1,6 +1,8 @@
-// Diagnoses large models whose slips share something sound, and prints how long each takes.
+// Diagnoses large models whose slips share something sound, and prints how long each takes. An
+// argument sets how many are drawn at random.
 
 import dimensions { Diagnosis, Dimension, Model, diagnose }
+import random
 
 const time_limit = 10s
 
@@ -71,7 +73,63 @@ fn run_accounts(count: Size, months: Size, rate: SharedRate) {
   }
 }
 
+// Ways to work out a balance from the one before. Each needs the rate to be pure, and would carry
+// the balance's dimension over whatever the rate's was. `@` is the account.
+const growths: List<List<Text>> = [
+  ["NEXT = LAST * (1 + RATE)"],
+  ["NEXT = LAST + LAST * RATE"],
+  ["NEXT = RATE * LAST + LAST"],
+  ["NEXT = LAST * exp(RATE)"],
+  ["NEXT = @_grow(LAST, RATE)"],
+  ["NEXT_gain = LAST * RATE", "NEXT = NEXT_gain + LAST"],
+  ["NEXT_factor = 1 + RATE", "NEXT = LAST * NEXT_factor"],
+]
+
+// Each month of each account draws one of a few rates, and each rate is declared, worked out from
+// another, or left open. The accounts share those rates, or else each has a copy of its own.
+fn drawn_accounts(seed: u64, count: Size, months: Size, is_shared: Bool) -> Model {
+  var rng = random.new(seed)
+  rate_count = [1, 3, months][rng.below(3)]
+  ways = List.filled_by(1 + rng.below(2), _ => growths[rng.below(growths.size)])
+  var model = accounts(count, months, (name, month) => {
+    owner = if is_shared { "" } else { name }
+    ways[rng.below(ways.size)].map(formula => {
+      formula
+        .replace("NEXT", "{name}{month}")
+        .replace("LAST", "{name}{month - 1}")
+        .replace("RATE", "{owner}rate{rng.below(rate_count)}")
+        .replace("@", name)
+    })
+  })
+
+  for name in account_names(count) { model.add_helper("{name}_grow", ["p", "r"], "p * (1 + r)") }
+  for n in 0..rate_count {
+    (kind, other) = (rng.below(3), rng.below(n + 1))
+    for owner in if is_shared { [""] } else { account_names(count) } {
+      if kind == 0 { model.declare("{owner}rate{n}", "1") }
+      if kind == 1 {
+        add_formula(edit model, "{owner}rate{n} = {owner}rate{other} / 12")
+      }
+    }
+  }
+
+  model
+}
+
+// Sharing sound rates should change no explanation, and cost little time.
+fn run_drawn_accounts(seed: u64) {
+  (count, months): (Size, Size) = [(3, 120), (5, 39), (8, 12), (12, 8)][Int(seed % 4)]
+  title = "drawn accounts {seed}"
+  shared = timed_diagnosis(title, drawn_accounts(seed, count, months, true), count)
+  apart = diagnose(drawn_accounts(seed, count, months, false), count)
+  if not shared.has_more or listed(shared) != listed(apart) or shared.involved != apart.involved {
+    fail WrongAnswer { title, reason: "sharing the rates changes the explanations" }
+  }
+}
+
 fn main() {
+  draws = Env.args().first()?.to_int() else 20
+  for seed in 0..draws { run_drawn_accounts(u64(seed)) }
   for rate in SharedRate.all {
     run_accounts(5, 39, rate)
     run_accounts(3, 360, rate)
