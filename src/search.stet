@@ -27,7 +27,7 @@ pub fn best_explanations(
   }
 
   open = Set.of(candidates.keys())
-  search.best(dependencies.map(row => search.link(row)), open, min(most, open.size))
+  search.best(dependencies.map(row => search.link(row)), open, min(most, open.size), :all)
 }
 
 type Search {
@@ -51,16 +51,21 @@ fn Search.link(self, take row: Row) -> Link {
   Frozen.of(Dependency { row, statements: statements.into_list() })
 }
 
+// All of the best explanations, or just enough to show that there's one of their size.
+type Wanted = all | any_one
+
 // Only the `open` statements may be left out.
-fn Search.best(self, links: [Link], open: Set<Size>, most: Size) -> Best? {
+fn Search.best(self, links: [Link], open: Set<Size>, most: Size, wanted: Wanted) -> Best? {
   if not links.any(link => link.row.is_contradiction()) { return Best.nothing() }
-  if most == 1 { return @cures(links, open) }
-  groups = independent_groups(links, open)
+  if most == 1 { return @any_of(@cures(links, open)) }
+
+  // If a group has no explanation, the work on earlier ones is wasted. So small ones go first.
+  groups = independent_groups(links, open).sorted_by(group => group.size)
   floors = groups.map(group => fewest_needed(group, open))
   var spare = most - floors.sum(), found = Best.nothing()
   for at, group in groups {
     // allow(may-not-terminate): `branch` calls back with a smaller `most`.
-    best = try @smallest(group, open, floors[at], floors[at] + spare)
+    best = try @smallest(group, open, floors[at], floors[at] + spare, wanted)
     spare -= best.size - floors[at]
     found = found.together_with(best)
   }
@@ -68,9 +73,21 @@ fn Search.best(self, links: [Link], open: Set<Size>, most: Size) -> Best? {
   found
 }
 
-fn Search.smallest(self, group: [Link], open: Set<Size>, fewest: Size, most: Int) -> Best? {
+fn Search.smallest(
+  self,
+  group: [Link],
+  open: Set<Size>,
+  fewest: Size,
+  most: Int,
+  wanted: Wanted,
+) -> Best? {
   for size in fewest..=most {
-    found = if size == 1 { @cures(group, open) } else { @branch(group, open, size) }
+    found = if size == 1 {
+      @any_of(@cures(group, open))
+    } else {
+      @branch(group, open, size, wanted)
+    }
+
     if found is not none { return found }
   }
 
@@ -78,22 +95,78 @@ fn Search.smallest(self, group: [Link], open: Set<Size>, fewest: Size, most: Int
 }
 
 // Leaves out each statement of a contradiction in turn. Once one has been tried it's kept, so that
-// no explanation is found twice. The most used go first, since keeping those may split the group.
-fn Search.branch(self, group: [Link], open: Set<Size>, size: Size) -> Best? {
-  var found: Best? = none, rest = copy open, uses = Map<Size, Int>()
-  for link in group {
-    for statement in link.statements { uses.increment(statement) }
-  }
-
+// no explanation is found twice. No explanation may be smaller than `size`.
+fn Search.branch(self, group: [Link], open: Set<Size>, size: Size, wanted: Wanted) -> Best? {
+  var found: Best? = none, rest = copy open
   sample = if size == 2 { few_contradictions(group) } else { none }
-  for statement in shortest_contradiction(group, open).sorted_by(each => -uses[each]) {
-    rest.swap_remove(statement)
-    if sample is some(few) and @best(@without(few, statement), rest, 1) is none { continue }
-    others = @best(@without(group, statement), rest, size - 1) else continue
-    keep_best(edit found, others.together_with(@candidates[statement].alone))
+  for alike in lookalikes(group, open) {
+    // If it isn't enough to leave out all of these for the price of one, then none of them will do.
+    if alike.size > 1 {
+      beyond = rest.difference(Set.of(alike))
+      others = @best_without(alike, group, sample, beyond, size - 1, :any_one) else {
+        rest = beyond
+        continue
+      }
+
+      if wanted == :any_one and @completed(others.first[0].statements, group, rest) is some(one) {
+        return @one_from_each(one.map(statement => [statement]))
+      }
+    }
+
+    for statement in alike {
+      rest.swap_remove(statement)
+      others = @best_without([statement], group, sample, rest, size - 1, wanted) else continue
+      keep_best(edit found, others.together_with(@candidates[statement].alone))
+      if wanted == :any_one { return found }
+    }
   }
 
   found
+}
+
+// The open statements of the shortest contradiction, in sets that are in just the same
+// contradictions, as the links of a chain are. The most used go first, since keeping those may
+// split the group.
+fn lookalikes(group: [Link], open: Set<Size>) -> List<List<Size>> {
+  statements = shortest_contradiction(group, open)
+  var uses = Map<Size, Int>(), places = Map.of(statements, each => (each, List<Size>()))
+  for at, link in group {
+    for statement in link.statements {
+      uses.increment(statement)
+      if link.row.is_contradiction() and edit places.get(statement) is some(own) { own.push(at) }
+    }
+  }
+
+  var sets = Map<List<Size>, List<Size>>()
+  for statement in statements.sorted_by(each => -uses[each]) {
+    sets.get_or_insert(places[statement], []).push(statement)
+  }
+
+  sets.values()
+}
+
+// Explains what's left of the group without these statements. The sample is tried first, if
+// there is one.
+fn Search.best_without(
+  self,
+  statements: [Size],
+  group: [Link],
+  sample: List<Link>?,
+  open: Set<Size>,
+  most: Size,
+  wanted: Wanted,
+) -> Best? {
+  if sample is some(few) and @best(@without(few, statements), open, most, :any_one) is none {
+    return none
+  }
+
+  @best(@without(group, statements), open, most, wanted)
+}
+
+// Adds one statement that makes an explanation of these, which aren't one yet.
+fn Search.completed(self, statements: [Size], group: [Link], open: Set<Size>) -> List<Size>? {
+  cures = @cures(@without(group, statements), open)
+  statements + [try cures.first()]
 }
 
 const sample_size = 6
@@ -107,28 +180,48 @@ fn few_contradictions(group: [Link]) -> List<Link>? {
   List.filled_by(count, at => all[at * all.size / count])
 }
 
-// The explanations that have just one statement.
-fn Search.cures(self, links: [Link], open: Set<Size>) -> Best? {
-  var found: Best? = none
-  for statement in shortest_contradiction(links, open) {
-    candidate = @candidates[statement]
-    if is_cure(links, candidate.equations) { keep_best(edit found, candidate.alone) }
-  }
+// The statements that are explanations by themselves.
+fn Search.cures(self, links: [Link], open: Set<Size>) -> List<Size> {
+  shortest_contradiction(links, open).filter(each => is_cure(links, @candidates[each].equations))
+}
 
+fn Search.any_of(self, statements: [Size]) -> Best? {
+  var found: Best? = none
+  for statement in statements { keep_best(edit found, @candidates[statement].alone) }
   found
 }
 
-// The dependencies that are left once a statement is. Short ones are spent first, to keep the
+// Every way to take one statement from each of the choices, which have none in common.
+fn Search.one_from_each(self, choices: [List<Size>]) -> Best {
+  var joined = Best.nothing()
+  for choice in choices {
+    joined = joined.together_with(@any_of(choice) else panic("a choice is never empty"))
+  }
+
+  joined
+}
+
+// The dependencies that are left once some statements are. Short ones are spent first, to keep the
 // others short.
-fn Search.without(self, links: [Link], statement: Size) -> List<Link> {
-  var left = links.filter(link => not link.statements.has(statement)), spent = List<Spent>()
-  using = links.filter(link => link.statements.has(statement))
+fn Search.without(self, links: [Link], statements: [Size]) -> List<Link> {
+  (gone, equations) = (Set.of(statements), @equations_of(statements))
+  var left = List<Link>(), using = List<Link>(), spent = List<Spent>()
+  for link in links {
+    if link.statements.any(each => gone.has(each)) { using.push(link) } else { left.push(link) }
+  }
+
   for link in using.sorted_by(link => link.row.weights.size) {
-    row = avoiding(link.row, @candidates[statement].equations, edit spent) else continue
+    row = avoiding(link.row, equations, edit spent) else continue
     left.push(@link(row))
   }
 
   left
+}
+
+fn Search.equations_of(self, statements: [Size]) -> Set<Size> {
+  var equations = Set<Size>()
+  for statement in statements { equations.add_all(@candidates[statement].equations) }
+  equations
 }
 
 // Whether leaving out these equations leaves no contradiction. Their own weights are enough to
