@@ -4,22 +4,27 @@
 // all the unknowns, and leaving out a statement keeps the ways that don't use its equations. Every
 // explanation has a statement of each contradiction, so the search tries those of the shortest.
 
+part stand_ins
+
+import big { Integer }
 import graph { UnionFind }
 import ./best { Best, keep_best }
 import ./elimination { Row }
-import ./vector { factor_at }
+import ./vector { Vector, factor_at, unit }
 
 // A statement that may be left out, with the equations that would go, and its rank if that's
 // enough.
 pub data Candidate { equations: Set<Size>, alone: Best }
 
-// Returns none if more than `most` of the candidates would have to go.
+// Returns none if more than `most` of the candidates would have to go. `least_saving` only changes
+// how long that takes.
 pub fn best_explanations(
   dependencies: [Row],
   candidates: Map<Size, Candidate>,
   most: Size,
+  least_saving: Size = 32,
 ) -> Best? {
-  var search = Search { candidates }
+  var search = Search { candidates, least_saving }
   for statement, candidate in candidates {
     for position in candidate.equations {
       search.owners.get_or_insert(position, []).push(statement)
@@ -35,6 +40,9 @@ type Search {
 
   // The candidates that would take each equation with them.
   owners: Map<Size, List<Size>> = Map(),
+
+  // Stand-ins cost a few searches of their own, so they're used only to save this many steps.
+  least_saving: Size,
 }
 
 // A dependency, with the candidates that it uses. Most are shared by every step of the search.
@@ -108,8 +116,12 @@ fn Search.branch(self, group: [Link], open: Set<Size>, size: Size, wanted: Wante
         continue
       }
 
-      if wanted == :any_one and @completed(others.first[0].statements, group, rest) is some(one) {
-        return @one_from_each(one.map(statement => [statement]))
+      if @completed(others.first[0].statements, group, rest) is some(one) {
+        if wanted == :any_one { return @one_from_each(one.map(statement => [statement])) }
+        if @best_by_stand_ins(one, group, rest) is some(remaining) {
+          keep_best(edit found, remaining)
+          return found
+        }
       }
     }
 
@@ -166,7 +178,11 @@ fn Search.best_without(
 // Adds one statement that makes an explanation of these, which aren't one yet.
 fn Search.completed(self, statements: [Size], group: [Link], open: Set<Size>) -> List<Size>? {
   cures = @cures(@without(group, statements), open)
-  statements + [try cures.first()]
+  if cures.is_empty() { return none }
+
+  // Any would do, but it's best not to take the same one from each of several similar chains.
+  // Together those may free a variable that the chains share, which would hide their stand-ins.
+  statements + [cures[statements.size % cures.size]]
 }
 
 const sample_size = 6
@@ -229,14 +245,15 @@ fn Search.equations_of(self, statements: [Size]) -> Set<Size> {
 fn is_cure(links: [Link], equations: Set<Size>) -> Bool {
   var spent = List<Spent>()
   for link in links {
-    weights = link.row.weights.filter(weight => equations.has(weight.index))
-    if avoiding(Row { terms: link.row.terms, weights }, equations, edit spent) is some(row)
-        and row.is_contradiction() {
-      return false
-    }
+    row = avoiding(weighing_only(link.row, equations), equations, edit spent) else continue
+    if row.is_contradiction() { return false }
   }
 
   true
+}
+
+fn weighing_only(row: Row, equations: Set<Size>) -> Row {
+  Row { terms: row.terms, weights: row.weights.filter(weight => equations.has(weight.index)) }
 }
 
 // A row that's given up in order to cancel one equation from the others.

@@ -43,8 +43,43 @@ test "the search finds what trying every set of statements does" (seed: u64) {
     }
   }
 
+  expect_same_as_every_set(equations, candidates)
+}
+
+// A few chains, each from one dimension to another. A link may also have a factor that the chains
+// share, or a second equation that pins one down, and two chains may be tied together.
+test "the search finds every explanation of chains that have something in common" (seed: u64) {
+  var rng = random.new(seed), equations = List<Vector>(), candidates = Map<Size, Candidate>()
+  (chain_count, length): (Size, Size) = each((2, 4), (3, 3), (4, 2))
+
+  // The bases come first, then two shared factors, and then what each link gives.
+  width = 4 + chain_count * length
+  for statement in 0..chain_count * length {
+    var link = List.filled(width, 0), other = List.filled(width, 0)
+    if statement % length > 0 { link[4 + statement - 1] = -1 }
+    if statement % length < length - 1 { link[4 + statement] = 1 } else { link[rng.below(2)] = 1 }
+    shared = 2 + rng.below(2)
+    link[shared] = [1, 1, 0, -2][rng.below(4)]
+    match rng.below(8) {
+      0..=3 => other[shared] = 1
+      4 => for sign in [1, -1] { other[4 + rng.below(width - 4)] += sign }
+      else => {}
+    }
+
+    candidates[statement] = Candidate {
+      equations: Set.of([equations.size, equations.size + 1]),
+      alone: Best.just(statement, statement < 2, statement >= 2 and rng.below(6) == 0),
+    }
+
+    equations.append([sparse(link), sparse(other)])
+  }
+
+  expect_same_as_every_set(equations, candidates)
+}
+
+fn expect_same_as_every_set(equations: [Vector], candidates: Map<Size, Candidate>) {
   var expected: Best? = none
-  for mask in 0..1 << statement_count {
+  for mask in 0..1 << candidates.size {
     var best = Best.nothing(), gone = Set<Size>()
     for statement, candidate in candidates {
       if ((mask >> statement) & 1) == 0 { continue }
@@ -56,8 +91,12 @@ test "the search finds what trying every set of statements does" (seed: u64) {
     if not eliminate_all(kept, 2).has_contradiction() { keep_best(edit expected, best) }
   }
 
+  dependencies = eliminate_all(equations, 2).dependencies
   for most in [0, 1, 2, 3, 4, Size.largest()] {
-    found = best_explanations(eliminate_all(equations, 2).dependencies, candidates, most)
-    expect found == if expected is some(best) and best.size <= most { expected } else { none }
+    // Stand-ins are used always, and then never.
+    for least_saving in [1, 1000] {
+      found = best_explanations(dependencies, candidates, most, least_saving)
+      expect found == if expected is some(best) and best.size <= most { expected } else { none }
+    }
   }
 }
