@@ -3,6 +3,7 @@
 // Nothing is solved again here. The dependencies that elimination leaves span every way to cancel
 // all the unknowns, and leaving out a statement keeps the ways that don't use its equations. Every
 // explanation has a statement of each contradiction, so the search tries those of the shortest.
+// Where many of them would do equally well, stand_ins.stet saves trying every combination.
 
 part stand_ins
 
@@ -32,7 +33,9 @@ pub fn best_explanations(
   }
 
   open = Set.of(candidates.keys())
-  search.best(dependencies.map(row => search.link(row)), open, min(most, open.size), :all)
+  var links = dependencies.map(row => search.link(row))
+  for link in search.separate_contradictions(links, most) { links.push_unique(link) }
+  search.best(links, open, min(most, open.size), :all)
 }
 
 type Search {
@@ -57,6 +60,32 @@ fn Search.link(self, take row: Row) -> Link {
   }
 
   Frozen.of(Dependency { row, statements: statements.into_list() })
+}
+
+// Contradictions with no statement in common, and none to spare. Elimination may have led each of
+// them through something that they share and don't need, which would hide how many there are.
+fn Search.separate_contradictions(self, links: [Link], most: Size) -> List<Link> {
+  var found = List<Link>(), left = copy links
+  while found.size <= most and shortest_link(left) is some(shortest) {
+    needed = Set.of(shortest.statements)
+    var inside = @without(left, @candidates.keys().filter(each => not needed.has(each)))
+    for statement in shortest.statements {
+      if not is_cure(inside, @candidates[statement].equations) {
+        inside = @without(inside, [statement])
+      }
+    }
+
+    bare = shortest_link(inside) else panic("no statement that's needed was left out")
+    found.push(bare)
+    if bare.statements.is_empty() { break }
+    left = @without(left, bare.statements)
+  }
+
+  found
+}
+
+fn shortest_link(links: [Link]) -> Link? {
+  links.filter(link => link.row.is_contradiction()).min_by(link => link.statements.size)
 }
 
 // All of the best explanations, or just enough to show that there's one of their size.
@@ -107,7 +136,7 @@ fn Search.smallest(
 fn Search.branch(self, group: [Link], open: Set<Size>, size: Size, wanted: Wanted) -> Best? {
   var found: Best? = none, rest = copy open
   sample = if size == 2 { few_contradictions(group) } else { none }
-  for alike in lookalikes(group, open) {
+  for alike in lookalikes(group, open, size) {
     // If it isn't enough to leave out all of these for the price of one, then none of them will do.
     if alike.size > 1 {
       beyond = rest.difference(Set.of(alike))
@@ -139,8 +168,12 @@ fn Search.branch(self, group: [Link], open: Set<Size>, size: Size, wanted: Wante
 // The open statements of the shortest contradiction, in sets that are in just the same
 // contradictions, as the links of a chain are. The most used go first, since keeping those may
 // split the group.
-fn lookalikes(group: [Link], open: Set<Size>) -> List<List<Size>> {
+fn lookalikes(group: [Link], open: Set<Size>, size: Size) -> List<List<Size>> {
   statements = shortest_contradiction(group, open)
+
+  // With `size` separate contradictions, an explanation has just one statement of each. Telling
+  // those apart by the other contradictions that happen to run through them would only be slower.
+  if fewest_needed(group, open) == size { return [statements] }
   var uses = Map<Size, Int>(), places = Map.of(statements, each => (each, List<Size>()))
   for at, link in group {
     for statement in link.statements {

@@ -79,6 +79,7 @@ const growths: List<List<Text>> = [
   ["NEXT = LAST * (1 + RATE)"],
   ["NEXT = LAST + LAST * RATE"],
   ["NEXT = RATE * LAST + LAST"],
+  ["NEXT = LAST * RATE + (LAST - @_fee * LAST)"],
   ["NEXT = LAST * exp(RATE)"],
   ["NEXT = @_grow(LAST, RATE)"],
   ["NEXT_gain = LAST * RATE", "NEXT = NEXT_gain + LAST"],
