@@ -128,7 +128,46 @@ fn run_drawn_accounts(seed: u64) {
   }
 }
 
+// Three plans each have one slip in a call, and there are 197 sound calls. The plans are left to
+// be added.
+fn budgets() -> Model {
+  var model = Model(["money", "time"])
+  model.declare("budget", "money")
+  model.declare("hours", "time")
+  add_formula(edit model, "a = budget - plan_a(hours) * hours")
+  add_formula(edit model, "b = budget - plan_b(hours) / hours")
+  add_formula(edit model, "c = budget - plan_c(budget)")
+  for n in 4..=200 {
+    add_formula(edit model, "x{n} = budget - plan_{account_names(3)[n % 3]}(hours)")
+  }
+
+  model
+}
+
+// However the plans are written, no helper is to blame.
+fn run_budgets(title: Str, model: Model, most: Size) {
+  found = listed(timed_diagnosis(title, model, most))
+  if found != [
+    "formula a, formula b, formula c",
+    "declaration of budget, declaration of hours, formula c",
+  ] {
+    fail WrongAnswer { title, reason: "it lists {found}" }
+  }
+}
+
+fn run_shared_costs(count: Size, most: Size) {
+  var model = budgets()
+  for n in 1..=count { model.add_helper("cost{n}", ["h"], "{n} [money / time] * h") }
+  total = List.filled_by(count, n => "cost{n + 1}(h)").join(" + ")
+  for name in account_names(3) { model.add_helper("plan_{name}", ["h"], total) }
+  run_budgets("{count} shared costs, {most} statements at most", model, most)
+}
+
 fn main() {
+  for count in [40, 80] {
+    for most in [3, 4, 10] { run_shared_costs(count, most) }
+  }
+
   draws = Env.args().first()?.to_int() else 20
   for seed in 0..draws { run_drawn_accounts(u64(seed)) }
   for rate in SharedRate.all {
