@@ -163,13 +163,38 @@ fn run_shared_costs(count: Size, most: Size) {
   run_budgets("{count} shared costs, {most} statements at most", model, most)
 }
 
+// Layers of sound helpers, each of which matches up a dozen or more from the layer below, in an
+// order of its own. Any one of those is enough to give it its dimension.
+fn run_drawn_helpers(seed: u64) {
+  var rng = random.new(seed), model = budgets()
+  var below = List.filled_by(20 + rng.below(60), n => "cost{n}")
+  for n, name in below { model.add_helper(name, ["h"], "{n + 1} [money / time] * h") }
+  layers = List.filled_by(rng.below(3), depth => List.filled_by(16, n => "part{depth}_{n}"))
+  for layer in layers + [account_names(3).map(name => "plan_{name}")] {
+    for name in layer {
+      rng.shuffle(edit below)
+      calls = below[..12 + rng.below(below.size - 11)].map(callee => "{callee}(h)")
+      body = if rng.below(2) == 0 { calls.join(" + ") } else { "max({calls.join(", ")})" }
+      model.add_helper(name, ["h"], body)
+    }
+
+    below = copy layer
+  }
+
+  run_budgets("drawn helpers {seed}", model, [3, 4, 10][rng.below(3)])
+}
+
 fn main() {
+  draws = Env.args().first()?.to_int() else 20
+  for seed in 0..draws {
+    run_drawn_helpers(u64(seed))
+    run_drawn_accounts(u64(seed))
+  }
+
   for count in [40, 80] {
     for most in [3, 4, 10] { run_shared_costs(count, most) }
   }
 
-  draws = Env.args().first()?.to_int() else 20
-  for seed in 0..draws { run_drawn_accounts(u64(seed)) }
   for rate in SharedRate.all {
     run_accounts(5, 39, rate)
     run_accounts(3, 360, rate)
