@@ -15,11 +15,15 @@ pub data Scheme {
   parameters: List<Form?>,
   result: Form?,
 
+  // For each parameter and then the result, which of the body's equations its form was drawn from.
+  grounds: List<List<Size>>,
+
   // Whether the body also requires something that no choice of arguments can supply.
   leaves_out_requirements: Bool,
 }
 
-// The result's index has to follow the parameters', and come before the body's other unknowns.
+// The result's index has to follow the parameters', and come before the body's other unknowns. The
+// last equation just gives the result that index, and the others are the body's own.
 pub fn Scheme.of_body(
   equations: [Vector],
   first_parameter: Size,
@@ -30,8 +34,10 @@ pub fn Scheme.of_body(
 
   var echelon = eliminate_all(equations, base_count)
   echelon.solve_below(first_parameter + count + 1)
-  var forms = List<Form?>()
+  var forms = List<Form?>(), grounds = List<List<Size>>()
   for index in first_parameter..=first_parameter + count {
+    used = echelon.pivots.get(index)?.weights.map(weight => weight.index) else []
+    grounds.push(used.filter(position => position < equations.size - 1))
     forms.push(echelon.pivots.get(index).map(row => {
       solution = forced_solution(equations, row.weights, index, base_count)
         else panic("a pivot's weights give an equation for its unknown")
@@ -45,6 +51,7 @@ pub fn Scheme.of_body(
     first_parameter,
     parameters: forms,
     result: returned,
+    grounds,
     leaves_out_requirements: echelon.has_contradiction()
       or echelon.pivots.any((unknown, _) => unknown < first_parameter),
   }

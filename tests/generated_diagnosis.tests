@@ -5,7 +5,9 @@ import random
 import ./plain { Statement, calls, exponents_of }
 import ./plain_diagnosis { PlainPart, leaving_out, only_dimension, plain_explanations, plain_parts }
 import ./renaming { renamed, renamed_source, renamed_tree, shuffled_names }
-import ./samples { crowded_statements, model_from, statements_of_each_kind, variables }
+import ./samples {
+  crowded_statements, layered_statements, model_from, statements_of_each_kind, variables,
+}
 
 // A test that calls this is run on a model of each kind.
 fn sample(seed: u64) -> List<Statement> {
@@ -33,6 +35,16 @@ test "the best explanations and likely dimensions are those of trying every set"
     expect diagnosis.likely.map((name, dimension) => (name, exponents_of(dimension)))
       == variables.filter_map(name => only_dimension(rest, name).map(found => (name, found)))
   }
+}
+
+test "a helper that others call is in just the explanations that it should be" (seed: u64) {
+  statements = layered_statements(seed)
+  model = model_from(statements)
+  best = plain_explanations(statements, infer(model).set_aside, 3)
+  diagnosis = diagnose(model)
+  expect diagnosis.explanations.map(each => each.sources())
+    == best.first_items(20).filter(each => not each.is_empty())
+  expect Set.of(diagnosis.involved) == Set.of(best.flat_map(each => each))
 }
 
 test "a likely dimension holds whichever best explanation is the right one" (seed: u64) {

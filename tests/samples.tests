@@ -200,6 +200,37 @@ pub fn crowded_statements(seed: u64) -> List<Statement> {
   statements
 }
 
+// A model whose helpers have two parameters, and match up several calls of earlier ones. So what a
+// helper requires or returns can often be drawn from more than one of those.
+pub fn layered_statements(seed: u64) -> List<Statement> {
+  var rng = random.new(seed)
+  var statements: List<Statement> = [
+    declaration("a", Dimension.base("length")),
+    declaration("b", Dimension.base("time")),
+  ]
+
+  for n in 0..5 {
+    terms = List.filled_by(1 + rng.below(3), _ => random_call(edit rng, ["p", "p", "q", "a"], n))
+    body: Expression = if rng.below(4) == 0 { :product(terms) } else { :sum(terms) }
+    statements.push(Statement { source: :helper("f{n}"), parameters: ["p", "q"], tree: body })
+  }
+
+  for n in 0..2 + rng.below(3) {
+    left = Expression.variable(pick(edit rng, variables[..3]))
+    right = random_call(edit rng, variables[..3], 5)
+    statements.push(Statement { source: :formula("{n}"), tree: :compare(:equal, left, right) })
+  }
+
+  statements
+}
+
+// A call of one of the helpers on two names, or now and then a pair of names.
+fn random_call(edit rng: Rng, names: [Text], helper_count: Size) -> Expression {
+  if rng.below(helper_count + 1) == 0 { return random_pair(edit rng, names, 0) }
+  arguments = List.filled_by(2, _ => Expression.variable(pick(edit rng, names)))
+  :call("f{rng.below(helper_count)}", arguments)
+}
+
 // Plain numbers, joined by any of the operators. No exponent divides by zero.
 pub fn random_value(edit rng: Rng, depth: Int = 2) -> Expression {
   if depth == 0 or rng.below(3) == 0 { return :number(random_fraction(edit rng)) }
