@@ -34,7 +34,10 @@ pub fn best_explanations(
 
   open = Set.of(candidates.keys())
   var links = dependencies.map(row => search.link(row))
-  for link in search.separate_contradictions(links, most) { links.push_unique(link) }
+  if fewest_needed(links, open) < most {
+    for link in search.separate_contradictions(links, most) { links.push_unique(link) }
+  }
+
   search.best(links, open, min(most, open.size), :all)
 }
 
