@@ -3,7 +3,9 @@
 import dimensions { Change, Diagnosis, Part, diagnose, infer }
 import random
 import ./plain { Statement, calls, exponents_of }
-import ./plain_diagnosis { PlainPart, leaving_out, only_dimension, plain_explanations, plain_parts }
+import ./plain_diagnosis {
+  PlainPart, leaving_out, only_dimension, places_of, plain_explanations, plain_parts,
+}
 import ./renaming { renamed, renamed_source, renamed_tree, shuffled_names }
 import ./samples {
   crowded_statements, layered_statements, model_from, statements_of_each_kind, variables,
@@ -79,6 +81,25 @@ test "the changes are those of trying every part" (seed: u64) {
           })
         else => panic("the remedy is for another kind of statement")
       }
+    }
+  }
+}
+
+test "a printed change names just one place, which is where it works" (seed: u64) {
+  statements = sample(seed)
+  for change in diagnose(model_from(statements)).explanations.flat_map(each => each.changes) {
+    :multiply(parts) = change.remedy else continue
+    statement = statements.first_where(each => each.source == change.source)
+      else panic("it's one of the statements")
+
+    for part in parts {
+      places = places_of(part.expression, statement.tree)
+      at = places.find_where(place => part.path.first_items(place.size) == place)
+        else panic("a part is in its statement")
+
+      ending = ["st", "nd", "rd"].get(at) else "th"
+      which = if places.size == 1 { "" } else { "the {at + 1}{ending} " }
+      expect "{part}".starts_with("multiply {which}`{part.expression}` by {part.factor}")
     }
   }
 }

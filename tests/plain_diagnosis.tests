@@ -129,3 +129,26 @@ pub fn plain_parts(statements: [Statement], source: Source, others: [Source]) ->
 
   found
 }
+
+// A sum or a product of one term is written just as that term.
+fn as_written(tree: Expression) -> Expression {
+  if tree is :sum([only]) | :product([only]) { return as_written(only) }
+  with_children(tree, List.filled_by(tree.child_count(), at => as_written(tree.child(at))))
+}
+
+// The paths at which someone who reads the tree finds this expression, from left to right.
+pub fn places_of(expression: Expression, tree: Expression) -> List<List<Size>> {
+  if "{as_written(tree)}" == "{as_written(expression)}" { return [[]] }
+  var paths = List<List<Size>>()
+  for at in 0..tree.child_count() {
+    // A divisor is written after its `/`, and not as `1 / b`.
+    is_divisor = at > 0 and tree is :product(_) and tree.child(at) is :reciprocal(_)
+    if is_divisor {
+      for path in places_of(expression, tree.child(at).child(0)) { paths.push([at, 0] + path) }
+    } else {
+      for path in places_of(expression, tree.child(at)) { paths.push([at] + path) }
+    }
+  }
+
+  paths
+}
