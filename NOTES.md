@@ -17,6 +17,7 @@ None.
 11. The order of my statements changes nothing in a diagnosis. Names and labels change only the order of what's listed, and so which 20 explanations are shown.
 12. An input's value never causes a conflict, and never gives any variable a dimension. The formula that gives it is never in a conflict or an explanation, and is never set aside.
 13. A model with no inputs gets the report and diagnosis that it would if there were no rules for inputs.
+14. A printed change names just one place in its statement, and works when I make it there.
 
 ## Other rules
 - A report believes no formula of a contradiction, even if it has the majority on its side.
@@ -45,5 +46,6 @@ None.
 - Names are compared by their bytes, one statement at a time. So "formula 10" comes before "formula 9", and an explanation's declarations come before its formulas, and those before its helpers.
 - A helper that's left out still takes the place of a built-in function with its name.
 - A statement's parts are listed from left to right, each before the parts inside it. A term that's subtracted has its sign, as in a conflict.
+- An occurrence is a whole expression of the tree, on either side of `=` or in an exponent. So `a * b` doesn't occur in `a * b * c`, nor `1` in `1 [money]`, and `a` does occur in `-a`. In a caller's tree, a sum or product of one term is the same occurrence as that term.
 - A constant exponent isn't a part and has none inside it, even as the second argument of `pow`. The first argument of `pow` is always a part, though the base of `a^2` isn't.
 - A part of a helper has just one dimension only if the mended helper allows it no other at any call. It isn't enough that the model's calls happen to agree.

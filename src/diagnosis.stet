@@ -47,6 +47,9 @@ pub data Part {
   path: List<Size>,
   expression: Expression,
 
+  // If the statement has this expression more than once, which one it is, counting from 1.
+  occurrence: Size? = none,
+
   // What to multiply it by. In a helper, that's the same at every call.
   factor: Dimension,
 
@@ -101,6 +104,19 @@ pub Change is Shown {
 pub Part is Shown {
   fn text(self) -> Text {
     reason = @mismatch.map(each => ", as it's {each.has} and needs {each.needs}") else ""
-    "multiply `{@expression}` by {@factor}{reason}"
+    which = @occurrence.map(n => "the {ordinal(n)} ") else ""
+    "multiply {which}`{@expression}` by {@factor}{reason}"
   }
+}
+
+fn ordinal(n: Size) -> Text {
+  ending = match n % 10 {
+    _ if 11 <= n % 100 <= 13 => "th"
+    1 => "st"
+    2 => "nd"
+    3 => "rd"
+    else => "th"
+  }
+
+  "{n}{ending}"
 }

@@ -95,6 +95,42 @@ internal fn Expression.part_at(self, path: [Size]) -> Expression {
   @child(at).part_at(path[1..])
 }
 
+// Which occurrence of its expression the path leads to, counting from 1 and from left to right.
+// Returns none if it's the only one.
+internal fn Expression.occurrence_at(self, path: [Size]) -> Size? {
+  part = @part_at(path)
+  if @count_of(part) == 1 { none } else { @count_before(path, part) + 1 }
+}
+
+fn Expression.count_of(self, part: Expression) -> Size {
+  if @reads_as(part) { return 1 }
+  var count: Size = 0
+  for at in 0..@child_count() { count += @child(at).count_of(part) }
+  count
+}
+
+fn Expression.count_before(self, path: [Size], part: Expression) -> Size {
+  [at, ..] = path else return 0
+  var count = @child(at).count_before(path[1..], part)
+  for earlier in 0..at { count += @child(earlier).count_of(part) }
+  count
+}
+
+// A caller's trees may differ in ways that don't show in their text, as a sum of one term does from
+// that term, or an empty sum from 0.
+fn Expression.reads_as(self, other: Expression) -> Bool {
+  if self is :sum([only]) | :product([only]) { return only.reads_as(other) }
+  if other is :sum([only]) | :product([only]) { return @reads_as(only) }
+  if @is_one_number() and other.is_one_number() { return "{self}" == "{other}" }
+  @child_count() == other.child_count()
+    and @heading() == other.heading()
+    and every at in 0..@child_count() { @child(at).reads_as(other.child(at)) }
+}
+
+fn Expression.is_one_number(self) -> Bool {
+  self is :number(_) | :negate(:number(_)) | :sum([]) | :product([])
+}
+
 // Multiplies the part at the end of this path by a number of the given dimension.
 internal fn Expression.multiply_at(edit self, path: [Size], factor: Dimension) {
   [at, ..] = path else {

@@ -40,6 +40,7 @@ pub fn parts_to_multiply(model: Model, source: Source) -> List<Part> {
     parts.push(Part {
       path: position.path,
       expression: tree.part_at(position.path),
+      occurrence: tree.occurrence_at(position.path),
       factor,
       mismatch: now.map(has => Mismatch { has, needs: has.times(factor) }),
     })

@@ -306,7 +306,7 @@ test "a part that could have several dimensions is given just its factor" {
   model = shop(["left = bill - wage * hours", "x = y + y * hours"])
   expect advice(diagnose(model)) == [
     "formula x: do one of these",
-    "  - multiply `y` by time",
+    "  - multiply the 1st `y` by time",
     "  - multiply `y * hours` by 1 / time",
   ]
 }
