@@ -360,3 +360,15 @@ test "a helper's occurrences are counted in its body" {
   expect advice(diagnose(model))
     == ["helper owed: multiply the 2nd `wage` by time, as it's money / time and needs money"]
 }
+
+test "a flag is pure, and its comparison is checked" {
+  sound = infer(checked_shop(["ok = bill > 3 * wage * hours", "same = bill == fee"]))
+  expect sound.conflicts.is_empty()
+  expect sound.dimension_of(each("ok", "same")) == parse_dimension("1")
+
+  (bare, enclosed) =
+    (checked_shop(["ok = bill > 3 * wage"]), checked_shop(["ok = (bill > 3 * wage)"]))
+  expect advice(diagnose(bare))
+    == ["formula ok: multiply `3 * wage` by time, as it's money / time and needs money"]
+  expect infer(bare) == infer(enclosed) and diagnose(bare) == diagnose(enclosed)
+}

@@ -37,3 +37,19 @@ test "a power in a constant exponent is held to 5,000 digits" {
   expect refusal(["x = a^(3^10000)"]) == "accepted"
   expect refusal([each("x = a^(3^16000)", "x = a^(3^-16000)")]).ends_with("more than 5000 digits")
 }
+
+test "any chain of comparisons but a flag is refused" {
+  line = each(
+    "a < b < c",
+    "a = b = c",
+    "ok == a > b",
+    "2 * ok = a > b",
+    "(ok) = a > b",
+    "+ok = a > b",
+    "ok = a < b < c",
+    "x = if(ok = a > b, 1, 2)",
+    "f(p) := p = a > b",
+  )
+
+  expect refusal([line]).contains("comparisons don't chain")
+}
