@@ -1,3 +1,4 @@
+import dimensions { parse_expression }
 import ./models { report_of }
 
 fn refusal(lines: [Str]) -> Text {
@@ -52,4 +53,23 @@ test "any chain of comparisons but a flag is refused" {
   )
 
   expect refusal([line]).contains("comparisons don't chain")
+}
+
+const relations: List<Text> = ["=", "==", "!=", "<", "<=", ">", ">="]
+
+test "a chain is accepted just where it's a flag, which means what it would in parentheses" {
+  (first, second) = (each(relations), each(relations))
+  for left in ["ok", " ok.1", "(ok)", "-ok", "ok + 1", "abs(ok)", "2"] {
+    chain = "{left} {first} a + 1 {second} (b < c)"
+    if left.trim().starts_with("ok") and not left.contains("+") and first == "=" and second != "=" {
+      expect parse_expression(chain) == parse_expression("{left} = (a + 1 {second} (b < c))")
+      expect refusal([chain]) == "accepted"
+    } else {
+      expect refusal([chain]).contains("comparisons don't chain")
+    }
+
+    for setting in ["? < d", "? = d", "(?)", "x = (?)", "not(?)", "max(1, ?)", "f(ok) := ?"] {
+      expect refusal([setting.replace("?", chain)]).contains("comparisons don't chain")
+    }
+  }
 }
