@@ -37,7 +37,7 @@ None.
 - A name in text can't have combining marks, so `x̄` and many words in Hindi or Thai are syntax errors, and need a tree.
 - A helper with the name of a built-in function takes its place. A parameter hides a variable of the same name.
 - Repeating a statement exactly is accepted.
-- Comparisons don't chain. Write `and(a < b, b < c)`.
+- A flag begins with a bare name, so `(ok) = a > b` is a chain. `parse_expression` reads a whole formula, and so accepts a flag.
 - Text may nest 256 deep, and a number in it may have about 5,000 digits, so that a short formula can't exhaust the stack or the memory as it's read. The limit on digits also holds at each step in working out a constant exponent or a written dimension.
 - A tree that the caller builds may be as deep as the stack allows, but `infer`'s memory grows with the square of its depth, to about 200 MB at 5,000 levels. So pass a very long sum as one list.
 

@@ -5,7 +5,7 @@ import ./constant { NumberError }
 import ./dimension { Dimension }
 import ./expression { Expression }
 import ./fraction { Fraction }
-import ./parser { parse_dimension, parse_expression }
+import ./parser { parse_body, parse_dimension, parse_expression }
 
 // One statement of a model: a declaration by its variable, a formula by its label, or a helper by
 // its name.
@@ -96,7 +96,7 @@ pub fn Model.add_formula_tree(edit self, label: Str, take formula: Expression) f
 // Adds a function that formulas and other helpers can call, each at its own dimensions. A name in
 // the body that isn't a parameter is one of the model's variables.
 pub fn Model.add_helper(edit self, name: Str, parameters: [Str], body: Str) fails ModelError {
-  parsed = parse_expression(body) catch e { fail syntax_error(:helper(name), e) }
+  parsed = parse_body(body) catch e { fail syntax_error(:helper(name), e) }
   @add_helper_tree(name, parameters, parsed)
 }
 

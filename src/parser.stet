@@ -13,7 +13,13 @@ const max_nesting = 256
 
 const digits = ascii_set("0123456789")
 
+// Reads a whole formula.
 pub fn parse_expression(text: Str) -> Expression fails ParseError {
+  parse_all(text, (edit input) => formula(edit input))
+}
+
+// Reads a helper's body, which can't be a flag.
+pub fn parse_body(text: Str) -> Expression fails ParseError {
   parse_all(text, (edit input) => comparison(edit input))
 }
 
@@ -38,10 +44,41 @@ fn parse_all<T: Owned>(
   parsed
 }
 
+// A flag, such as `ok = a > b`, is the one chain that has a meaning: `ok = (a > b)`.
+fn formula(edit input: Scanner) -> Expression {
+  var ahead = copy input
+  if eat_name(edit ahead) is none or not is_at_single_equals(edit ahead) {
+    return comparison(edit input)
+  }
+
+  variable = atom(edit input)
+  input.expect_token("=")
+  first = sum(edit input)
+  if is_at_single_equals(edit input) { refuse_chain(edit input) }
+  :compare(:equal, variable, comparison_after(first, edit input))
+}
+
+fn is_at_single_equals(edit input: Scanner) -> Bool {
+  input.skip_to_token() == '=' and not input.rest.starts_with("==")
+}
+
 fn comparison(edit input: Scanner) -> Expression {
   left = sum(edit input)
+  comparison_after(left, edit input)
+}
+
+fn comparison_after(take left: Expression, edit input: Scanner) -> Expression {
   relation = eat_relation(edit input) else return left
-  :compare(relation, left, sum(edit input))
+  right = sum(edit input)
+  refuse_chain(edit input)
+  :compare(relation, left, right)
+}
+
+// Fails if a comparison comes next.
+fn refuse_chain(edit input: Scanner) {
+  _ = input.skip_to_token()
+  start = input.offset()
+  if eat_relation(edit input) is not none { fail input.error_at(start, "comparisons don't chain") }
 }
 
 fn eat_relation(edit input: Scanner) -> Relation? {

@@ -43,6 +43,7 @@ test "a dimension is a product of powers" {
 test "a refusal says where and why" {
   expect refusal("a + ") == "5: expected a number, a name or a ("
   expect refusal("f(a b)") == "5: expected a , or a )"
+  expect refusal("a < b <= c") == "7: comparisons don't chain"
   expect refusal("2e") == "3: expected a digit"
   expect refusal("3 [2 * time]") == "4: expected a dimension, such as length / time^2"
   expect refusal(each("2 x", "a < b < c", "(a", "f(a,)", "")) != "accepted"
