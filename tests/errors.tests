@@ -1,5 +1,5 @@
 import dimensions { parse_expression }
-import ./models { report_of }
+import ./models { report_of, verdict_of }
 
 fn refusal(lines: [Str]) -> Text {
   _ = report_of(lines) catch e { return "{e}" }
@@ -72,4 +72,27 @@ test "a chain is accepted just where it's a flag, which means what it would in p
       expect refusal([setting.replace("?", chain)]).contains("comparisons don't chain")
     }
   }
+}
+
+test "an exponent that isn't constant is never refused for its numbers" {
+  report = report_of([
+    each(
+      "y = 0.5^((1 + 0.05/365)^3650 * n)",
+      "y = a^(9^9^9 * n)",
+      "y = pow(a, 1/0 + n)",
+      "y = a^(1/0 + sqrt(4))",
+      "y = a^(1/0 + 2^0.5)",
+    ),
+  ])
+
+  expect report.variables.all((_, verdict) => "{verdict}" == "1")
+}
+
+test "a number that's just 1 or 0 is never too large" {
+  expect verdict_of("y", ["a: money", each("y = a^(1^20000)", "y = a + 0e99999")]) == "money"
+}
+
+test "a constant exponent is refused even inside one that isn't" {
+  expect refusal([each("y = a^(1/0)", "y = a^(n * 2^(1/0))")]).ends_with("divides by zero")
+  expect refusal([each("y = a^(9^9^9)", "y = a^(9^9^9^9 * n)")]).ends_with("more than 5000 digits")
 }
