@@ -18,6 +18,7 @@ None.
 12. An input's value never causes a conflict, and never gives any variable a dimension. The formula that gives it is never in a conflict or an explanation, and is never set aside.
 13. A model with no inputs gets the report and diagnosis that it would if there were no rules for inputs.
 14. A printed change names just one place in its statement, and works when I make it there.
+15. If an exponent isn't constant, the order of its terms or factors never decides whether it's accepted.
 
 ## Other rules
 - A report believes no formula of a contradiction, even if it has the majority on its side.
@@ -32,13 +33,14 @@ None.
 - An input's value isn't worked out, so `x = 1/0` and `x = 2^0.5` are both accepted. A constant exponent in it is, so `x = 2^(1/0)` is an error.
 - In a tree, an empty sum or product is a plain number. An input has to be the left side itself, and not a sum or product of one term.
 - A dimension belongs to the number just before it, so `1/3 [time]` is 1 / time.
-- A constant exponent is numbers joined by `+ - * /` and whole powers. Anything else counts as a variable exponent, even `sqrt(4)`, or a helper's parameter that's always passed a number. So with `power(p, n) := p^n`, `power(side, 2)` makes side pure, or is a conflict. A constant exponent that divides by zero is an error.
+- A constant exponent is numbers joined by `+ - * /` and whole powers. Anything else counts as a variable exponent, even `sqrt(4)`, or a helper's parameter that's always passed a number. So with `power(p, n) := p^n`, `power(side, 2)` makes side pure, or is a conflict.
+- Only a constant exponent can be refused for its size or for dividing by zero, and that includes one inside another exponent. So `a^(1/0 + n)` is accepted, and `a^(n * 2^(1/0))` isn't. A single number that's too large to read, such as `1e99999`, is refused wherever it is.
 - A recursive helper is refused with an error.
 - A name in text can't have combining marks, so `x̄` and many words in Hindi or Thai are syntax errors, and need a tree.
 - A helper with the name of a built-in function takes its place. A parameter hides a variable of the same name.
 - Repeating a statement exactly is accepted.
 - A flag begins with a bare name, so `(ok) = a > b` is a chain. `parse_expression` reads a whole formula, and so accepts a flag.
-- Text may nest 256 deep, and a number in it may have about 5,000 digits, so that a short formula can't exhaust the stack or the memory as it's read. The limit on digits also holds at each step in working out a constant exponent or a written dimension.
+- Text may nest 256 deep, and a number in it may have about 5,000 digits, so that a short formula can't exhaust the stack or the memory as it's read. The limit on digits also holds at each step in working out a constant exponent or a written dimension. It goes by the value, so `1^20000` and `0e99999` are within it.
 - A tree that the caller builds may be as deep as the stack allows, but `infer`'s memory grows with the square of its depth, to about 200 MB at 5,000 levels. So pass a very long sum as one list.
 
 ### In a diagnosis

@@ -24,29 +24,47 @@ pub NumberError is Shown {
 
 // Returns none unless the expression is just numbers, joined by + - * / and whole powers.
 pub fn constant_value(expression: Expression) -> Fraction? fails NumberError {
+  if is_constant(expression) { value_of(expression) } else { none }
+}
+
+// This works out nothing but the constant exponents inside it, which have to have values anyway.
+fn is_constant(expression: Expression) -> Bool fails NumberError {
   match expression {
+    :number(_) => true
+    :sum(children) | :product(children) => {
+      for child in children {
+        if not is_constant(child) { return false }
+      }
+
+      true
+    }
+    :negate(inner) | :reciprocal(inner) => is_constant(inner)
+    :power(base, exponent) =>
+      is_constant(base) and is_constant(exponent) and value_of(exponent).is_whole()
+    :quantity(_, _) | :variable(_) | :compare(_, _, _) | :call(_, _) => false
+  }
+}
+
+fn value_of(constant: Expression) -> Fraction fails NumberError {
+  match constant {
     :number(value) => value
     :sum(terms) => {
       var total = Fraction(0)
-      for term in terms { total = within_limit(total.plus(try constant_value(term))) }
+      for term in terms { total = within_limit(total.plus(value_of(term))) }
       total
     }
     :product(factors) => {
       var total = Fraction(1)
-      for factor in factors {
-        total = within_limit(total.times(try constant_value(factor)))
-      }
-
+      for factor in factors { total = within_limit(total.times(value_of(factor))) }
       total
     }
-    :negate(inner) => (try constant_value(inner)).negated()
-    :reciprocal(inner) => reciprocal(try constant_value(inner))
+    :negate(inner) => value_of(inner).negated()
+    :reciprocal(inner) => reciprocal(value_of(inner))
     :power(base, exponent) => {
-      count = try constant_value(exponent)
-      if not count.is_whole() { return none }
-      within_limit(whole_power(try constant_value(base), count.numerator))
+      count = value_of(exponent).numerator
+      within_limit(whole_power(value_of(base), count))
     }
-    :quantity(_, _) | :variable(_) | :compare(_, _, _) | :call(_, _) => none
+    :quantity(_, _) | :variable(_) | :compare(_, _, _) | :call(_, _) => panic("it isn't constant")
   }
 }
 
@@ -65,10 +83,22 @@ fn reciprocal(value: Fraction) -> Fraction fails NumberError {
 }
 
 pub fn whole_power(base: Fraction, exponent: big.Integer) -> Fraction fails NumberError {
-  // The result has at least this many bits for each factor.
-  bits = bit_length(base) - 1
-  count = exponent.abs().to_int() else fail NumberError.too_large
-  if count > max_bits / max(bits, 1) { fail NumberError.too_large }
+  count = factors_needed(base, exponent.abs())
   raised = Fraction.from_big(base.numerator.pow(count), base.denominator.pow(count))
   if exponent.negative { reciprocal(raised) } else { raised }
+}
+
+// How many factors of the base give the same product as `count` of them.
+fn factors_needed(base: Fraction, count: big.Integer) -> Int fails NumberError {
+  // The product has at least this many bits for each factor.
+  bits = bit_length(base) - 1
+
+  // The powers of 0, 1 and -1 repeat, and never grow.
+  if bits == 0 and not count.is_zero() {
+    return if count.magnitude.is_odd() { 1 } else { 2 }
+  }
+
+  needed = count.to_int() else fail NumberError.too_large
+  if needed > max_bits / max(bits, 1) { fail NumberError.too_large }
+  needed
 }

@@ -173,6 +173,7 @@ fn number(edit input: Scanner) -> Fraction {
     exponent = if is_negative { exponent.sub(size) } else { exponent.add(size) }
   }
 
+  if significand.is_zero() { return Fraction(0) }
   Fraction.from_big(significand, Integer.from_int(1)).times(whole_power(Fraction(10), exponent))
 }
 
