@@ -65,13 +65,14 @@ fn Search.link(self, take row: Row) -> Link {
   Frozen.of(Dependency { row, statements: statements.into_list() })
 }
 
-// Contradictions with no statement in common, and none to spare. Elimination may have led each of
-// them through something that they share and don't need, which would hide how many there are.
+// Contradictions with no statement in common. Elimination may have led each through something that
+// they share and don't need, which would hide how many there are. So each drops the statements that
+// it can do without, given the dependencies among its own.
 fn Search.separate_contradictions(self, links: [Link], most: Size) -> List<Link> {
   var found = List<Link>(), left = copy links
   while found.size <= most and shortest_link(left) is some(shortest) {
     needed = Set.of(shortest.statements)
-    var inside = @without(left, @candidates.keys().filter(each => not needed.has(each)))
+    var inside = left.filter(link => link.statements.all(each => needed.has(each)))
     for statement in shortest.statements {
       if not is_cure(inside, @candidates[statement].equations) {
         inside = @without(inside, [statement])
