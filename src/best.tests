@@ -9,11 +9,11 @@ fn any_one_of(statements: [Size]) -> Best {
   found else panic("there's a statement to choose")
 }
 
-fn listed(best: Best) -> List<List<Size>> { best.first.map(each => each.statements) }
+fn statement_lists(best: Best) -> List<List<Size>> { best.first.map(each => each.statements) }
 
 test "explanations with fewer declarations come first, and then they go by name" {
-  expect listed(any_one_of([9, 2, 7, 0])) == [[7], [9], [0], [2]]
-  expect listed(any_one_of([8, 1]).together_with(any_one_of([7, 3])))
+  expect statement_lists(any_one_of([9, 2, 7, 0])) == [[7], [9], [0], [2]]
+  expect statement_lists(any_one_of([8, 1]).together_with(any_one_of([7, 3])))
     == [[7, 8], [1, 7], [3, 8], [1, 3]]
 }
 

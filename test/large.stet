@@ -3,11 +3,11 @@
 
 import dimensions { Dimension, Fraction, Model, Source, diagnose, infer }
 import random { Rng }
+import ./support/shorthand { add_assignment }
+import ./support/timing { WrongAnswer, timed }
 
 const bases: List<Text> = ["length", "mass", "money", "time"]
 const declared_count = 12
-
-data WrongAnswer { reason: Text }
 
 data Sample { model: Model, truth: List<Dimension>, wrong_formulas: List<Source> = [] }
 
@@ -150,7 +150,7 @@ fn three_chains(count: Size) -> Sample {
     sample.model.declare("{chain}0", "money")
     sample.model.declare("{chain}{count / 3}", "time")
     for n in 1..=count / 3 {
-      sample.model.add_formula("{chain}{n}", "{chain}{n} = {chain}{n - 1} * (1 + rate)")
+      add_assignment(edit sample.model, "{chain}{n} = {chain}{n - 1} * (1 + rate)")
     }
 
     sample.wrong_formulas.push(:formula("{chain}{count / 3}"))
@@ -172,62 +172,48 @@ fn with_values(take original: Sample) -> Sample {
 // The slips are an explanation, so the best ones are no larger. If they're no smaller either, the
 // slips are among them, and every likely dimension is the true one.
 fn run_diagnosis(title: Str, sample: Sample) {
-  start = Clock.monotonic()
-  diagnosis = diagnose(sample.model)
-  elapsed = Clock.monotonic() - start
+  diagnosis = timed("diagnosis of {title}", () => diagnose(sample.model))
   slips = sample.wrong_formulas
   size = diagnosis.explanations.first()?.changes.size
   if slips.size <= 3 and not (size is some(found) and found <= slips.size) {
-    fail WrongAnswer { reason: "{title}: the slips are a better explanation" }
+    fail WrongAnswer { title, reason: "the slips are a better explanation" }
   }
 
   if size == slips.size {
     if not slips.all(source => diagnosis.involved.has(source)) {
-      fail WrongAnswer { reason: "{title}: the slips aren't among the best explanations" }
+      fail WrongAnswer { title, reason: "the slips aren't among the best explanations" }
     }
 
     for n, expected in sample.truth {
       if diagnosis.likely.get("v{n}") is some(found) and found != expected {
-        fail WrongAnswer { reason: "{title}: v{n} isn't {found}" }
+        fail WrongAnswer { title, reason: "v{n} isn't {found}" }
       }
     }
   }
-
-  if elapsed > 10s {
-    fail WrongAnswer { reason: "{title}: the diagnosis took {elapsed}" }
-  }
-
-  outcome =
-    size.map(found => "{diagnosis.explanations.size} listed, of size {found}") else "{diagnosis}"
-  Console.print("diagnosis of {title}: {outcome}, in {elapsed.ms()} ms")
 }
 
 fn run(title: Str, sample: Sample) {
-  start = Clock.monotonic()
-  report = infer(sample.model)
-  elapsed = Clock.monotonic() - start
+  report = timed(title, () => infer(sample.model))
   for n, expected in sample.truth {
     found = report.dimension_of("v{n}")
     if found != expected and (found is not none or sample.wrong_formulas.is_empty()) {
-      fail WrongAnswer { reason: "{title}: v{n} should be {expected}" }
+      fail WrongAnswer { title, reason: "v{n} should be {expected}" }
     }
   }
 
   if not report.conflicts.all(
     conflict => conflict.places.any(place => sample.wrong_formulas.has(place.source))
   ) {
-    fail WrongAnswer { reason: "{title}: a conflict lists only sound formulas" }
+    fail WrongAnswer { title, reason: "a conflict lists only sound formulas" }
   }
 
   if not sample.wrong_formulas.all(source => report.set_aside.has(source)) {
-    fail WrongAnswer { reason: "{title}: a wrong formula was believed" }
+    fail WrongAnswer { title, reason: "a wrong formula was believed" }
   }
 
   if report.set_aside.any(source => source is :helper(_)) {
-    fail WrongAnswer { reason: "{title}: a sound helper was set aside" }
+    fail WrongAnswer { title, reason: "a sound helper was set aside" }
   }
-
-  Console.print("{title}: {report.conflicts.size} conflicts, in {elapsed.ms()} ms")
 }
 
 fn main() {

@@ -1,28 +1,10 @@
 // Diagnoses large models whose slips share something sound, and prints how long each takes. An
 // argument sets how many are drawn at random.
 
-import dimensions { Diagnosis, Dimension, Model, diagnose }
+import dimensions { Dimension, Model, diagnose }
 import random
-
-const time_limit = 10s
-
-data WrongAnswer { title: Text, reason: Text }
-
-fn timed_diagnosis(title: Str, model: Model, most: Size) -> Diagnosis {
-  start = Clock.monotonic()
-  diagnosis = diagnose(model, most)
-  elapsed = Clock.monotonic() - start
-  if elapsed > time_limit { fail WrongAnswer { title, reason: "it took {elapsed}" } }
-  Console.print("{title}: {elapsed.ms()} ms")
-  diagnosis
-}
-
-fn listed(diagnosis: Diagnosis) -> List<Text> {
-  diagnosis.explanations.map(each => each.sources().map(source => "{source}").join(", "))
-}
-
-// A formula's label is the variable on its left.
-fn add_formula(edit model: Model, formula: Str) { model.add_formula(formula.cut(' ').0, formula) }
+import ./support/shorthand { add_assignment, listed }
+import ./support/timing { WrongAnswer, timed }
 
 fn account_names(count: Size) -> List<Text> {
   List.filled_by(count, at => "{"abcdefghijkl"[at..at + 1]}")
@@ -35,10 +17,10 @@ fn accounts(count: Size, months: Size, growth: fn(Str, Size) -> List<Text>) -> M
     model.declare("{name}0", "money")
     model.declare("{name}_pay", "money / time")
     for month in 1..=months {
-      for formula in growth(name, month) { add_formula(edit model, formula) }
+      for formula in growth(name, month) { add_assignment(edit model, formula) }
     }
 
-    add_formula(edit model, "{name}_end = {name}{months} + {name}_pay")
+    add_assignment(edit model, "{name}_end = {name}{months} + {name}_pay")
   }
 
   model
@@ -55,7 +37,7 @@ fn run_accounts(count: Size, months: Size, rate: SharedRate) {
 
   if rate == :declared { model.declare("rate", "1") }
   title = "{count} accounts of {months} months, {rate.name} rate"
-  diagnosis = timed_diagnosis(title, model, count)
+  diagnosis = timed(title, () => diagnose(model, count))
   first = account_names(count).map(name => "formula {name}1").join(", ")
   if diagnosis.explanations.size != 20 or not diagnosis.has_more or listed(diagnosis)[0] != first {
     fail WrongAnswer { title, reason: "it lists {listed(diagnosis)}" }
@@ -109,7 +91,7 @@ fn drawn_accounts(seed: u64, count: Size, months: Size, is_shared: Bool) -> Mode
     for owner in if is_shared { [""] } else { account_names(count) } {
       if kind == 0 { model.declare("{owner}rate{n}", "1") }
       if kind == 1 {
-        add_formula(edit model, "{owner}rate{n} = {owner}rate{other} / 12")
+        add_assignment(edit model, "{owner}rate{n} = {owner}rate{other} / 12")
       }
     }
   }
@@ -121,7 +103,8 @@ fn drawn_accounts(seed: u64, count: Size, months: Size, is_shared: Bool) -> Mode
 fn run_drawn_accounts(seed: u64) {
   (count, months): (Size, Size) = [(3, 120), (5, 39), (8, 12), (12, 8)][Int(seed % 4)]
   title = "drawn accounts {seed}"
-  shared = timed_diagnosis(title, drawn_accounts(seed, count, months, true), count)
+  model = drawn_accounts(seed, count, months, true)
+  shared = timed(title, () => diagnose(model, count))
   apart = diagnose(drawn_accounts(seed, count, months, false), count)
   if not shared.has_more or listed(shared) != listed(apart) or shared.involved != apart.involved {
     fail WrongAnswer { title, reason: "sharing the rates changes the explanations" }
@@ -134,11 +117,11 @@ fn budgets() -> Model {
   var model = Model(["money", "time"])
   model.declare("budget", "money")
   model.declare("hours", "time")
-  add_formula(edit model, "a = budget - plan_a(hours) * hours")
-  add_formula(edit model, "b = budget - plan_b(hours) / hours")
-  add_formula(edit model, "c = budget - plan_c(budget)")
+  add_assignment(edit model, "a = budget - plan_a(hours) * hours")
+  add_assignment(edit model, "b = budget - plan_b(hours) / hours")
+  add_assignment(edit model, "c = budget - plan_c(budget)")
   for n in 4..=200 {
-    add_formula(edit model, "x{n} = budget - plan_{account_names(3)[n % 3]}(hours)")
+    add_assignment(edit model, "x{n} = budget - plan_{account_names(3)[n % 3]}(hours)")
   }
 
   model
@@ -146,7 +129,7 @@ fn budgets() -> Model {
 
 // However the plans are written, no helper is to blame.
 fn run_budgets(title: Str, model: Model, most: Size) {
-  found = listed(timed_diagnosis(title, model, most))
+  found = listed(timed(title, () => diagnose(model, most)))
   if found != [
     "formula a, formula b, formula c",
     "declaration of budget, declaration of hours, formula c",

@@ -3,23 +3,20 @@
 import dimensions {
   Change, Diagnosis, Mismatch, Model, Part, diagnose, infer, parse_dimension, parse_expression,
 }
+import /test/support/shorthand { add_assignment, listed }
 import ./models { model_of }
 
-// Declares bill, hours and wage. A formula's label is the variable on its left.
+// Declares bill, hours and wage. The formulas are added by `add_assignment`.
 fn shop(lines: [Str]) -> Model {
   var model = model_of(
     ["bill: money", "hours: time", "wage: money / time"]
       + lines.filter(line => not line.contains(" = "))
   )
   for line in lines {
-    if line.cut_text(" = ") is (label, some(_)) { model.add_formula(label, line) }
+    if line.contains(" = ") { add_assignment(edit model, line) }
   }
 
   model
-}
-
-fn listed(diagnosis: Diagnosis) -> List<Text> {
-  diagnosis.explanations.map(each => each.sources().map(source => "{source}").join(", "))
 }
 
 // What each listed explanation says to change, line by line.
