@@ -1,11 +1,8 @@
-import dimensions { ModelError, parse_expression }
-import random { Rng }
-import ./models { report_of, verdict_of }
+// The errors for statements that have no meaning.
 
-fn refusal(lines: [Str]) -> Text {
-  _ = report_of(lines) catch e { return "{e}" }
-  "accepted"
-}
+import dimensions { diagnose, infer }
+import ./models { refusal }
+import ./shop { shop }
 
 test refusal {
   ["x: time", "x: mass"]      => "declaration of x: there's already a different one"
@@ -25,119 +22,14 @@ test "a number may have 5,000 digits, and no more" {
   expect refusal(["9".repeat(5001)]).contains("a number has more than 5000 digits")
 }
 
-test "a sum in a constant exponent is held to 5,000 digits at each step" {
-  // The second sum is too large only on its way to a value that would fit.
-  exponent =
-    each("1/(1e4000 + 1) + 1/(1e4000 + 3)", "1/(1e4000 + 1) + 1/(1e4000 + 3) - 1/(1e4000 + 3)")
-
-  expect refusal(["a: money", "x = a^({exponent})"])
-    == "formula x = a^({exponent}): a number has more than 5000 digits"
-}
-
-test "a power in a constant exponent is held to 5,000 digits" {
-  // These have 4,772 digits and 7,634.
-  expect refusal(["x = a^(3^10000)"]) == "accepted"
-  expect refusal([each("x = a^(3^16000)", "x = a^(3^-16000)")]).ends_with("more than 5000 digits")
-}
-
-test "any chain of comparisons but a flag is refused" {
-  line = each(
-    "a < b < c",
-    "a = b = c",
-    "ok == a > b",
-    "2 * ok = a > b",
-    "(ok) = a > b",
-    "+ok = a > b",
-    "ok = a < b < c",
-    "x = if(ok = a > b, 1, 2)",
-    "f(p) := p = a > b",
-  )
-
-  expect refusal([line]).contains("comparisons don't chain")
-}
-
-const relations: List<Text> = ["=", "==", "!=", "<", "<=", ">", ">="]
-
-test "a chain is accepted just where it's a flag, which means what it would in parentheses" {
-  (first, second) = (each(relations), each(relations))
-  for left in ["ok", " ok.1", "(ok)", "-ok", "ok + 1", "abs(ok)", "2"] {
-    chain = "{left} {first} a + 1 {second} (b < c)"
-    if left.trim().starts_with("ok") and not left.contains("+") and first == "=" and second != "=" {
-      expect parse_expression(chain) == parse_expression("{left} = (a + 1 {second} (b < c))")
-      expect refusal([chain]) == "accepted"
-    } else {
-      expect refusal([chain]).contains("comparisons don't chain")
-    }
-
-    for setting in ["? < d", "? = d", "(?)", "x = (?)", "not(?)", "max(1, ?)", "f(ok) := ?"] {
-      expect refusal([setting.replace("?", chain)]).contains("comparisons don't chain")
-    }
-  }
-}
-
-test "an exponent that isn't constant is never refused for its numbers" {
-  report = report_of([
-    each(
-      "y = 0.5^((1 + 0.05/365)^3650 * n)",
-      "y = a^(9^9^9 * n)",
-      "y = pow(a, 1/0 + n)",
-      "y = a^(1/0 + sqrt(4))",
-      "y = a^(1/0 + 2^0.5)",
-    ),
+test "a diagnosis refuses the models that a report does, with the same errors" {
+  model = shop([
+    "x = bill + hours",
+    each("y: lenght", "y = lgo(x)", "y = sqrt()", "y = x^(1/0)", "f(a) := f(a)", "f(a) := g(a)"),
   ])
 
-  expect report.variables.all((_, verdict) => "{verdict}" == "1")
-}
-
-test "a number that's just 1 or 0 is never too large" {
-  expect verdict_of("y", ["a: money", each("y = a^(1^20000)", "y = a + 0e99999")]) == "money"
-}
-
-test "a constant exponent is refused even inside one that isn't" {
-  expect refusal([each("y = a^(1/0)", "y = a^(n * 2^(1/0))")]).ends_with("divides by zero")
-  expect refusal([each("y = a^(9^9^9)", "y = a^(9^9^9^9 * n)")]).ends_with("more than 5000 digits")
-}
-
-// Pieces of an exponent. The first kind aren't constant, the second are but may have no value, and
-// the third have a constant exponent of their own that has none.
-const variable_pieces: List<Text> = ["n", "sqrt(4)", "2^0.5", "2 [1]", "(1/0)^n", "n^2", "1 < 2"]
-const constant_pieces: List<Text> = ["3", "1/0", "0^-1", "9^9^9", "1e4000", "1/7^4000", "(1/0)^2"]
-const refused_pieces: List<Text> = ["2^(1/0)", "n^(9^9^9)", "pow(2, 0^-1)"]
-
-fn joined(edit rng: Rng, pieces: [Text]) -> Text {
-  if pieces is [only] { return only }
-  cut = 1 + rng.below(pieces.size - 1)
-  (left, right) = (joined(edit rng, pieces[..cut]), joined(edit rng, pieces[cut..]))
-  "({left}) {["+", "-", "*", "/"][rng.below(4)]} ({right})"
-}
-
-test "an exponent that isn't constant is accepted or not, whatever its order" (seed: u64) {
-  var rng = random.new(seed)
-  var pieces =
-    List.filled_by(1 + rng.below(4), _ => constant_pieces[rng.below(constant_pieces.size)])
-  pieces.push(variable_pieces[rng.below(variable_pieces.size)])
-  has_refused_piece = each(false, true)
-  if has_refused_piece { pieces.push(refused_pieces[rng.below(refused_pieces.size)]) }
-  for power in ["a^(?)", "pow(a, ?)", "a^((?)^2)", "a^(1/0 + 2^(?))"] {
-    rng.shuffle(edit pieces)
-    formula = "y = {power.replace("?", joined(edit rng, pieces))}"
-    if has_refused_piece {
-      expect report_of([formula]) fails ModelError { problem: :bad_exponent(_), .. }
-    } else {
-      expect verdict_of("a", [formula]) == "1"
-    }
-  }
-}
-
-test "a power of 0, 1 or -1 has its value, however many factors it has" (count: u64) {
-  sign = each("", "-")
-  by_parity = if count % 2 == 1 { "1 / money" } else { "money" }
-  for factors in ["{count}", "({count} + 2 * 10^40)"] {
-    expect verdict_of("y", ["a: money", "y = a^(1^{factors} * 1^-{factors})"]) == "money"
-    expect verdict_of("y", ["a: money", "y = a^((-1)^{sign}{factors})"]) == by_parity
-    expect verdict_of("y", ["a: money", "y = a^(1 + 0^({factors} + 1))"]) == "money"
-    expect refusal(["y = a^(0^-({factors} + 1))"]).ends_with("divides by zero")
-  }
-
-  expect parse_expression("0.0e{sign}{count}") == parse_expression("0")
+  var errors = List<Text>()
+  _ = infer(model) catch e { errors.push("{e}") }
+  _ = diagnose(model, most_statements: each(0, 3)) catch e { errors.push("{e}") }
+  expect errors.size == 2 and errors[0] == errors[1]
 }

@@ -26,6 +26,12 @@ pub fn report_of(lines: [Str]) -> Report { infer(model_of(lines)) }
 
 pub fn verdict_of(variable: Str, lines: [Str]) -> Text { "{report_of(lines).variables[variable]}" }
 
+// The error that the model is refused with, or "accepted".
+pub fn refusal(lines: [Str]) -> Text {
+  _ = report_of(lines) catch e { return "{e}" }
+  "accepted"
+}
+
 // The expressions at each conflict's suspects.
 pub fn suspects(report: Report) -> List<List<Text>> {
   report.conflicts.map(conflict => {

@@ -6,7 +6,9 @@ import dimensions { Dimension, Expression, Fraction, GeneralDimension, Place, Ru
 
 const prime = 2_147_483_647
 
-// The README's table of functions.
+// The README's table of comparisons and functions.
+pub const relations: List<Text> = ["=", "==", "!=", "<", "<=", ">", ">="]
+
 pub const pure_functions: List<Text> = [
   "log", "ln", "log2", "log10", "exp", "sin", "cos", "tan", "asin", "acos", "atan", "sinh", "cosh",
   "tanh",

@@ -3,11 +3,9 @@
 
 import dimensions { ModelError }
 import ./models { report_of, verdict_of }
-import ./plain { list_functions, pure_functions }
+import ./plain { list_functions, pure_functions, relations }
 
 fn signature_of(body: Str) -> Text { "{report_of(["f(a, b, c) := {body}"]).signatures["f"]}" }
-
-const relations: List<Text> = ["=", "==", "!=", "<", "<=", ">", ">="]
 
 test "every comparison needs sides that match, and is pure" {
   expect signature_of("a {each(relations)} b") == "('a, 'a, 'c) -> 1"
