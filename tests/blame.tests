@@ -1,21 +1,13 @@
 // Which of a helper and its callers gets the blame for a contradiction.
 
 import dimensions { Report, Source }
-import ./models { report_of }
+import ./models { report_of, suspects_with_sources }
 
 // A signature is stated in terms of whichever variable comes first by name, so each model is also
 // tried with fee called wage, which comes after tip.
 fn report_with(fee: Str, lines: [Str]) -> Report {
   renamed = lines.map(line => line.replace("fee", fee))
   report_of(["bill: money", "hours: time"] + renamed.map(line => line[..]))
-}
-
-// Each conflict's suspects, with the statements that they're in.
-fn suspects_in(report: Report) -> List<List<Text>> {
-  report.conflicts.map(conflict => {
-    suspects = conflict.places.filter(place => place.is_suspect)
-    suspects.map(place => "{place.expression} in {place.source}")
-  })
 }
 
 fn verdicts(report: Report, names: [Str]) -> Text {
@@ -40,7 +32,7 @@ test "a bad call is blamed alone, whatever the helper's variables are called" {
     "wait = total(hours)",
   ])
 
-  expect suspects_in(report) == [["hours in formula wait = total(hours)"]]
+  expect suspects_with_sources(report) == [["hours in formula wait = total(hours)"]]
   expect report.set_aside == [:formula("wait = total(hours)")]
   expect verdicts(report, [fee, "lunch", "wait"]) == "money, money, disputed"
   expect "{report.signatures["total"]}" == "(money) -> money"
@@ -55,7 +47,7 @@ test "a call whose result doesn't fit is blamed alone" {
     "y = scaled(hours)",
   ])
 
-  expect suspects_in(report) == [
+  expect suspects_with_sources(report) == [
     ["scaled(1) in formula hours = scaled(1)", "hours = scaled(1) in formula hours = scaled(1)"],
   ]
 
@@ -74,7 +66,7 @@ test "a bad call in a helper counts against that helper, and not the one that it
     "x = late(2)",
   ])
 
-  expect suspects_in(report) == [["hours in helper late"]]
+  expect suspects_with_sources(report) == [["hours in helper late"]]
   expect report.set_aside == [:formula("x = late(2)"), :helper("late")]
   expect verdicts(report, [fee, "lunch", "x"]) == "money, money, disputed"
   expect "{report.signatures["total"]}" == "(money) -> money"
@@ -90,7 +82,7 @@ test "a contradiction that needs a call of a binding helper puts no helper in do
     "next = grow(bill)",
   ])
 
-  expect suspects_in(report) == [
+  expect suspects_with_sources(report) == [
     [
       "total(bill) in formula rate = total(bill)",
       "rate = total(bill) in formula rate = total(bill)",
@@ -142,7 +134,7 @@ test "a bad call of a helper in doubt shows up once the helper is mended" {
     == derived_report(fee, [slip, lunch]).conflicts
 
   report = derived_report(fee, [mended, lunch, wait])
-  expect suspects_in(report) == [["hours in formula wait = total(hours)"]]
+  expect suspects_with_sources(report) == [["hours in formula wait = total(hours)"]]
   expect not report.set_aside.has(:helper("total"))
 }
 
@@ -154,7 +146,7 @@ test "a call of a helper that isn't binding can put another helper in doubt" {
     "next = grow(bill)",
   ])
 
-  expect report.conflicts.size == 1 and suspects_in(report)[0].has("rate in helper grow")
+  expect report.conflicts.size == 1 and suspects_with_sources(report)[0].has("rate in helper grow")
   expect report.set_aside
     == [:formula("next = grow(bill)"), :formula("rate = hourly(0.05)"), :helper("grow")]
 
@@ -179,7 +171,7 @@ fn report_with_total(fee: Str, lines: [Str]) -> Report {
 test "a helper's call is bad if it contradicts a formula, even through that formula's own call" {
   (fee, formula) = (each("fee", "wage"), each("cost = 2 * hours", "cost = total(bill) / hours"))
   report = report_with_total(fee, ["late(q) := q * total(cost)", formula, "x = late(2)"])
-  expect report.conflicts.size == 1 and suspects_in(report)[0].has("cost in helper late")
+  expect report.conflicts.size == 1 and suspects_with_sources(report)[0].has("cost in helper late")
   expect report.set_aside == [:formula(formula), :formula("x = late(2)"), :helper("late")]
   expect verdicts(report, [fee, "cost", "x"]) == "money, disputed, disputed"
 }
@@ -208,7 +200,7 @@ test "two helpers whose calls contradict each other are both set aside, and get 
     "cost = late(hours)",
   ])
 
-  expect suspects_in(report) == [["cost * hours in helper early", "cost in helper late"]]
+  expect suspects_with_sources(report) == [["cost * hours in helper early", "cost in helper late"]]
   expect report.set_aside == [:formula("cost = late(hours)"), :helper("early"), :helper("late")]
 }
 
@@ -220,19 +212,4 @@ test "a helper's call isn't bad if a helper that's taken as true bears it out" {
   ])
 
   expect report.set_aside == [:helper("early")]
-}
-
-test "a wrong helper that's taken as true still gives dimensions to its other calls" {
-  report = report_of([
-    "m: mass",
-    "v: length / time",
-    "e: mass * length^2 / time^2",
-    "kinetic(m, v) := m * v",
-    "e = kinetic(m, v)",
-    "e2 = kinetic(m, v)",
-  ])
-
-  expect report.set_aside == [:formula("e = kinetic(m, v)")]
-  expect report.conflicts.map(conflict => conflict.helpers.join(" ")) == ["kinetic"]
-  expect verdicts(report, ["e2"]) == "length * mass / time"
 }

@@ -1,6 +1,6 @@
-// A short way to write a model in a test.
+// Short ways to write a model in a test, and to read its report.
 
-import dimensions { Model, Report, infer }
+import dimensions { Model, Place, Report, infer }
 
 // A line is a declaration such as `x: length`, a helper such as `f(a, b) := a * b`, or else a
 // formula, which is its own label.
@@ -34,7 +34,13 @@ pub fn refusal(lines: [Str]) -> Text {
 
 // The expressions at each conflict's suspects.
 pub fn suspects(report: Report) -> List<List<Text>> {
-  report.conflicts.map(conflict => {
-    conflict.places.filter(place => place.is_suspect).map(place => "{place.expression}")
-  })
+  suspects_as(report, place => "{place.expression}")
+}
+
+pub fn suspects_with_sources(report: Report) -> List<List<Text>> {
+  suspects_as(report, place => "{place.expression} in {place.source}")
+}
+
+fn suspects_as(report: Report, describe: fn(Place) -> Text) -> List<List<Text>> {
+  report.conflicts.map(conflict => conflict.places.filter(place => place.is_suspect).map(describe))
 }

@@ -1,11 +1,7 @@
 // The examples under "What could mislead you" in README.md.
 
-import dimensions { Diagnosis, diagnose, infer, parse_dimension }
+import dimensions { diagnose, infer, parse_dimension }
 import ./models { model_of, report_of, verdict_of }
-
-fn blames_helper(diagnosis: Diagnosis) -> Bool {
-  diagnosis.involved.any(each => each is :helper(_))
-}
 
 test "a sound helper takes the blame for separate slips, which the report still shows" {
   (x, y) = ("x = taxed(bill) + hours", "y = taxed(hours) + bill * hours")
@@ -26,8 +22,11 @@ test "a wrong helper still gives a known dimension, and isn't blamed" {
     "e2 = kinetic(m, v)",
   ])
 
-  expect infer(model).dimension_of("e2") == parse_dimension("mass * length / time")
-  expect not blames_helper(diagnose(model))
+  report = infer(model)
+  expect report.set_aside == [:formula("e = kinetic(m, v)")]
+  expect report.conflicts.map(conflict => conflict.helpers.join(" ")) == ["kinetic"]
+  expect "{report.variables["e2"]}" == "length * mass / time"
+  expect not diagnose(model).involved.any(each => each is :helper(_))
 }
 
 test "a broken helper hides a slip" {
