@@ -11,13 +11,8 @@ import ./samples {
   crowded_statements, layered_statements, model_from, statements_of_each_kind, variables,
 }
 
-// A test that calls this is run on a model of each kind.
-fn sample(seed: u64) -> List<Statement> {
-  if each(false, true) { crowded_statements(seed) } else { statements_of_each_kind(seed) }
-}
-
 test "the best explanations and likely dimensions are those of trying every set" (seed: u64) {
-  statements = sample(seed)
+  statements = statements_of_each_kind(seed)
   model = model_from(statements)
   best = plain_explanations(statements, infer(model).set_aside, 4)
   for most in 0..=4 {
@@ -50,7 +45,7 @@ test "a helper that others call is in just the explanations that it should be" (
 }
 
 test "a likely dimension holds whichever best explanation is the right one" (seed: u64) {
-  statements = sample(seed)
+  statements = statements_of_each_kind(seed)
   model = model_from(statements)
   likely = diagnose(model).likely
   for explanation in plain_explanations(statements, infer(model).set_aside, 3) {
@@ -60,7 +55,7 @@ test "a likely dimension holds whichever best explanation is the right one" (see
 }
 
 test "the changes are those of trying every part" (seed: u64) {
-  statements = sample(seed)
+  statements = statements_of_each_kind(seed)
   for explanation in diagnose(model_from(statements)).explanations {
     for change in explanation.changes {
       others = explanation.sources().filter(source => source != change.source)
@@ -86,7 +81,7 @@ test "the changes are those of trying every part" (seed: u64) {
 }
 
 test "a printed change names just one place, which is where it works" (seed: u64) {
-  statements = sample(seed)
+  statements = statements_of_each_kind(seed)
   for change in diagnose(model_from(statements)).explanations.flat_map(each => each.changes) {
     :multiply(parts) = change.remedy else continue
     statement = statements.first_where(each => each.source == change.source)
@@ -105,7 +100,7 @@ test "a printed change names just one place, which is where it works" (seed: u64
 }
 
 test "the order of the statements changes nothing in a diagnosis" (seed: u64) {
-  var statements = sample(seed), rng = random.new(seed +% 1)
+  var statements = statements_of_each_kind(seed), rng = random.new(seed +% 1)
   diagnosis = diagnose(model_from(statements))
   rng.shuffle(edit statements)
   shuffled = diagnose(model_from(statements))
@@ -125,7 +120,7 @@ fn renamed_change(change: Change, names: Map<Text, Text>) -> Change {
 }
 
 test "names and labels change only the order of a diagnosis" (seed: u64) {
-  statements = sample(seed)
+  statements = statements_of_each_kind(seed)
   var rng = random.new(seed +% 1), names = shuffled_names(edit rng)
   labels = statements.filter_map(each => if each.source is :formula(label) { label } else { none })
   for label in labels { names[label] = "{rng.below(100)}.{label}" }

@@ -3,20 +3,10 @@
 import dimensions { Report, Source, diagnose, infer }
 import random
 import ./plain { Statement, input_of }
-import ./samples {
-  binding_statements, crowded_statements, model_from, random_statements, random_value,
-  value_statements, variables,
-}
+import ./samples { Kind, model_from, random_value, value_statements, variables }
 
-// A test that calls this is run on a model of each kind.
-fn without_inputs(seed: u64) -> List<Statement> {
-  statements = match each(0..3) {
-    0 => random_statements(seed)
-    1 => binding_statements(seed)
-    else => crowded_statements(seed)
-  }
-
-  statements.filter(statement => input_of(statement) is none)
+fn without_inputs(kind: Kind, seed: u64) -> List<Statement> {
+  kind.statements(seed).filter(statement => input_of(statement) is none)
 }
 
 fn blamed(report: Report) -> List<Source> {
@@ -24,7 +14,7 @@ fn blamed(report: Report) -> List<Source> {
 }
 
 test "values cause no conflict, give no dimension, and are never blamed" (seed: u64) {
-  (statements, values) = (without_inputs(seed), value_statements(seed))
+  (statements, values) = (without_inputs(each(Kind.all), seed), value_statements(seed))
   before = infer(model_from(statements))
   after = infer(model_from(statements + values))
   expect after.conflicts.is_empty() == before.conflicts.is_empty()
@@ -34,13 +24,13 @@ test "values cause no conflict, give no dimension, and are never blamed" (seed: 
 }
 
 test "values change nothing in a diagnosis" (seed: u64) {
-  statements = without_inputs(seed)
+  statements = without_inputs(each(Kind.all), seed)
   expect diagnose(model_from(statements + value_statements(seed)))
     == diagnose(model_from(statements))
 }
 
 test "other values give the same report" (seed: u64) {
-  (statements, values) = (without_inputs(seed), value_statements(seed))
+  (statements, values) = (without_inputs(each(Kind.all), seed), value_statements(seed))
   var rng = random.new(seed +% 1)
   others = values.map(each => Statement {
     ..each,
@@ -53,7 +43,7 @@ test "other values give the same report" (seed: u64) {
 test "declaring the inputs that are asked for settles every input" (seed: u64) {
   values = value_statements(seed)
   inputs = values.filter_map(each => input_of(each))
-  var model = model_from(without_inputs(seed) + values)
+  var model = model_from(without_inputs(each(Kind.all), seed) + values)
   report = infer(model)
   if not report.conflicts.is_empty() { return }
   for name in report.needs_declaration {

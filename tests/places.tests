@@ -3,30 +3,21 @@
 import dimensions { Expression, Report, Source, infer }
 import ./plain { Requirement, Statement, can_all_hold, check, requirements_of }
 import ./plain_blame { plain_blame }
-import ./samples { binding_statements, calls_broken_helper, model_from, random_statements }
+import ./samples { Kind, calls_broken_helper, model_from }
 
 // The requirements leave out the calls of helpers that are set aside.
 data Case { statements: List<Statement>, requirements: List<Requirement>, report: Report }
 
 // Returns the first model from this seed on that has a contradiction.
-fn first_case(seed: u64, draw: fn(u64) -> List<Statement>) -> Case {
+fn contradictory_case(kind: Kind, seed: u64) -> Case {
   var next = seed
   loop {
-    statements = draw(next)
+    statements = kind.statements(next)
     next = next +% 1
     report = infer(model_from(statements))
     requirements = requirements_of(statements, unchecked: report.set_aside)
     expect can_all_hold(requirements) == check(statements).is_solvable
     if not can_all_hold(requirements) { return Case { statements, requirements, report } }
-  }
-}
-
-// A test that calls this is run on a model of each kind.
-fn contradictory_case(seed: u64) -> Case {
-  if each(false, true) {
-    first_case(seed, binding_statements)
-  } else {
-    first_case(seed, random_statements)
   }
 }
 
@@ -43,7 +34,7 @@ fn without(requirements: [Requirement], left_out: Requirement) -> List<Requireme
 }
 
 test "a conflict's places can't all hold, but all except any one of them can" (seed: u64) {
-  case = contradictory_case(seed)
+  case = contradictory_case(each(Kind.all), seed)
   expect not case.report.conflicts.is_empty()
   for conflict in case.report.conflicts {
     listed = case.requirements.filter(each => conflict.places.any(place => each.is_at(place)))
@@ -54,7 +45,7 @@ test "a conflict's places can't all hold, but all except any one of them can" (s
 }
 
 test "leaving out the suspects leaves no contradiction, and spares what's true" (seed: u64) {
-  case = contradictory_case(seed)
+  case = contradictory_case(each(Kind.all), seed)
   expect case.report.conflicts.all(conflict => conflict.places.any(place => place.is_suspect))
   suspects = case.report.conflicts.flat_map(each => each.places.filter(place => place.is_suspect))
   expect suspects.all(place => not case.takes_as_true(place.source))
@@ -62,7 +53,7 @@ test "leaving out the suspects leaves no contradiction, and spares what's true" 
 }
 
 test "if leaving out one place would mend the model, the suspects are all such places" (seed: u64) {
-  case = contradictory_case(seed)
+  case = contradictory_case(each(Kind.all), seed)
   cures = case.requirements.filter(each => {
     not case.takes_as_true(each.source) and can_all_hold(without(case.requirements, each))
   })
@@ -78,7 +69,7 @@ test "if leaving out one place would mend the model, the suspects are all such p
 }
 
 test "a place shows the expression that its path leads to" (seed: u64) {
-  case = contradictory_case(seed)
+  case = contradictory_case(each(Kind.all), seed)
   for place in case.report.conflicts.flat_map(conflict => conflict.places) {
     statement = case.statements.first_where(each => each.source == place.source)
       else panic("a place is in one of the statements")
@@ -91,7 +82,7 @@ test "a place shows the expression that its path leads to" (seed: u64) {
 }
 
 test "no conflict rests on the signature of a helper that's set aside" (seed: u64) {
-  report = contradictory_case(seed).report
+  report = contradictory_case(each(Kind.all), seed).report
   for name in report.conflicts.flat_map(conflict => conflict.helpers) {
     expect not report.set_aside.has(:helper(name))
   }
@@ -100,13 +91,13 @@ test "no conflict rests on the signature of a helper that's set aside" (seed: u6
 test "what's set aside is each statement that a contradiction counts against, and its callers" (
   seed: u64,
 ) {
-  case = contradictory_case(seed)
+  case = contradictory_case(each(Kind.all), seed)
   expected = plain_blame(case.statements) else return
   expect case.report.set_aside == expected.set_aside
 }
 
 test "the contradictory models cover long conflicts, several at once, and helpers" {
-  cases = List.filled_by(200, n => first_case(u64(n * 1000), random_statements))
+  cases = List.filled_by(200, n => contradictory_case(:random, u64(n * 1000)))
   conflicts = cases.flat_map(case => case.report.conflicts)
   expect cases.count(case => case.report.conflicts.size > 2) > 5
   expect conflicts.count(conflict => conflict.places.size > 4) > 20
@@ -117,7 +108,7 @@ test "the contradictory models cover long conflicts, several at once, and helper
 }
 
 test "the models of binding helpers cover doubts, bad calls and helpers that are taken as true" {
-  cases = List.filled_by(200, n => first_case(u64(n * 1000), binding_statements))
+  cases = List.filled_by(200, n => contradictory_case(:binding, u64(n * 1000)))
   blames = cases.filter_map(case => plain_blame(case.statements))
   expect blames.size > 150
   expect blames.count(blame => not blame.in_doubt.is_empty()) > 20

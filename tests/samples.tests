@@ -252,9 +252,21 @@ pub fn value_statements(seed: u64) -> List<Statement> {
   })
 }
 
+// Each kind of model is drawn by the function above that has its name.
+pub type Kind = random | binding | crowded | layered
+
+pub fn Kind.statements(self, seed: u64) -> List<Statement> {
+  match self {
+    :random => random_statements(seed)
+    :binding => binding_statements(seed)
+    :crowded => crowded_statements(seed)
+    :layered => layered_statements(seed)
+  }
+}
+
 // A test that calls this is run on a model of each kind, with and without values for its inputs.
 pub fn statements_of_each_kind(seed: u64) -> List<Statement> {
-  statements = if each(false, true) { binding_statements(seed) } else { random_statements(seed) }
+  statements = each(Kind.all).statements(seed)
   if each(false, true) { statements + value_statements(seed) } else { statements }
 }
 
