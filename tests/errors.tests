@@ -1,7 +1,7 @@
 // The errors for statements that have no meaning.
 
-import dimensions { diagnose, infer }
-import ./models { refusal }
+import dimensions { ModelError, diagnose, infer }
+import ./models { model_of, refusal }
 import ./shop { shop }
 
 test refusal {
@@ -20,6 +20,12 @@ test refusal {
 test "a number may have 5,000 digits, and no more" {
   expect refusal(["9".repeat(5000)]) == "accepted"
   expect refusal(["9".repeat(5001)]).contains("a number has more than 5000 digits")
+}
+
+test "a number that's too large is refused as it's added, even where its value isn't needed" {
+  formula = each("x = 1e99999", "y = a^(n + 1e99999)")
+  expect model_of([formula]) fails ModelError { problem: :syntax(_), .. }
+  expect refusal([formula]).contains("a number has more than 5000 digits")
 }
 
 test "a diagnosis refuses the models that a report does, with the same errors" {

@@ -1,8 +1,24 @@
-// Which exponents are accepted, and which are refused for their size or for dividing by zero.
+// Which exponents are constant, which are accepted, and which are refused for their size or for
+// dividing by zero.
 
-import dimensions { ModelError, parse_expression }
+import dimensions { ModelError, diagnose, infer, parse_expression }
 import random { Rng }
-import ./models { refusal, report_of, verdict_of }
+import /test/support/shorthand { add_assignment }
+import ./models { model_of, refusal, report_of, verdict_of }
+import ./shop { advice }
+
+test "a helper's parameter isn't a constant exponent, even if it's only passed a number" {
+  var model = model_of(["power(p, n) := p^n"])
+  add_assignment(edit model, "area = power(side, 2)")
+  expect "{infer(model).variables[each("area", "side")]}" == "1"
+
+  model.declare("side", "length")
+  expect infer(model).conflicts.size == 1
+  expect advice(diagnose(model)) == [
+    "formula area: multiply `side` by 1 / length, as it's length and needs 1",
+    "declaration of side: it should be 1",
+  ]
+}
 
 test "a sum in a constant exponent is held to 5,000 digits at each step" {
   // The second sum is too large only on its way to a value that would fit.

@@ -1,5 +1,6 @@
-import dimensions { ModelError, parse_dimension }
-import ./models { report_of, verdict_of }
+import dimensions { ModelError, infer, parse_dimension }
+import /test/support/shorthand { add_assignment }
+import ./models { model_of, report_of, verdict_of }
 
 test "each call of a helper has its own dimensions" {
   report = report_of([
@@ -37,6 +38,17 @@ test "a helper that's never called still constrains the model's variables" {
 
 test "a helper takes the place of a built-in function" {
   expect verdict_of("x", ["a: length", "log(n) := n * n", "x = log(a)"]) == "length^2"
+}
+
+test "removing a helper brings back the built-in function, if there is one" {
+  var model = model_of(["bill: money", "sqrt(p) := p * p", "twice(p) := 2 * p"]), message = ""
+  add_assignment(edit model, "x = twice(sqrt(bill))")
+  expect infer(model).dimension_of("x") == parse_dimension("money^2")
+  expect model.remove(:helper("sqrt"))
+  expect infer(model).dimension_of("x") == parse_dimension("money^(1/2)")
+  expect model.remove(:helper("twice"))
+  _ = infer(model) catch e { message = "{e}" }
+  expect message == "formula x: there's no function called twice"
 }
 
 test "a bad call is a conflict that names the helpers behind it, and spares other calls" {

@@ -1,4 +1,4 @@
-import dimensions { Dimension, Expression, Fraction, Model, infer, parse_dimension }
+import dimensions { Dimension, Expression, Fraction, Model, ModelError, infer, parse_dimension }
 import ./models { model_of, report_of, verdict_of }
 
 test "dimensions flow forward, backward and through simultaneous formulas" {
@@ -96,4 +96,15 @@ test "a formula may be very long, or deep" {
   model.add_formula_tree("deep", tree)
   model.add_formula("long", "y{" + a".repeat(5000)}")
   expect "{infer(model)}" == "a: length\nx: length\ny: length"
+}
+
+test "a variable may have a base's name" {
+  expect verdict_of("x", ["time: money", "x = time * 2 [time]"]) == "money * time"
+}
+
+test "a name with a combining mark needs a tree" {
+  var model = model_of(["x̄: money"])
+  expect model.add_formula("y", "y = x̄") fails ModelError { problem: :syntax(_), .. }
+  model.add_formula_tree("y", :compare(:equal, :variable("y"), :variable("x̄")))
+  expect infer(model).dimension_of("y") == parse_dimension("money")
 }

@@ -48,6 +48,15 @@ test "a tree gives a value too" {
   expect "{infer(model)}" == "x: money"
 }
 
+test "a sum or product of one variable isn't an input" {
+  twelve = Expression.number(Fraction(12))
+  var model = model_of([])
+  model.add_formula_tree("x", :compare(:equal, :sum([:variable("x")]), twelve))
+  model.add_formula_tree("y", :compare(:equal, :product([:variable("y")]), twelve))
+  model.add_formula_tree("z", :compare(:equal, :variable("z"), twelve))
+  expect "{infer(model)}" == "x: 1\ny: 1\nz: undetermined, dim(z)\nneeds a declaration: z"
+}
+
 test "a right side with a call or a written dimension isn't just a value" {
   lines = ["share = 0.2 [1]", "double = 2 * share", "root = sqrt(2)", "fee = 5 [money]"]
   expect "{report_of(lines)}" == "double: 1\nfee: money\nroot: 1\nshare: 1"

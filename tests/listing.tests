@@ -23,6 +23,15 @@ test "declarations can be explanations, and are listed after formulas" {
   expect likely(diagnosis) == ["wage: money / time", "y: money / time"]
 }
 
+test "labels are in order of their bytes, and not of their numbers" {
+  var model = shop([])
+  model.add_formula("9", "x = bill")
+  model.add_formula("10", "x = hours")
+  expect listed(diagnose(model))
+    == ["formula 10", "formula 9", "declaration of bill", "declaration of hours"]
+  expect "{diagnose(model, most_statements: 0)}" == "more than 0 statements must change"
+}
+
 // Adds `count` formulas that pass a dimension from one variable to another.
 fn add_chain(edit model: Model, name: Str, count: Int, from: Str, to: Str) {
   for n in 1..=count {

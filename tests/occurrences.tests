@@ -37,3 +37,19 @@ test "a helper's occurrences are counted in its body" {
   expect advice(diagnose(model))
     == ["helper owed: multiply the 2nd `wage` by time, as it's money / time and needs money"]
 }
+
+test "a piece of a longer product isn't an occurrence" {
+  expect advice(diagnose(checked_shop(["x = wage * hours * hours + wage * hours"]))) == [
+    "formula x: do one of these",
+    "  - multiply `wage * hours * hours` by 1 / time, as it's money * time and needs money",
+    "  - multiply `wage * hours` by time, as it's money and needs money * time",
+  ]
+}
+
+test "two ways to write one number are occurrences of it" {
+  expect advice(diagnose(checked_shop(["x = 0.50 * bill * (0.5 + hours)"]))) == [
+    "formula x: do one of these",
+    "  - multiply the 2nd `0.5` by time, as it's 1 and needs time",
+    "  - multiply `hours` by 1 / time, as it's time and needs 1",
+  ]
+}

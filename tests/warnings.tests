@@ -51,3 +51,10 @@ test "an input that's used as an exponent makes the base pure" {
 test "a stray space makes a different name" {
   expect verdict_of("bill", ["bill : money", "x = bill + 1 [time]"]) == "time"
 }
+
+test "a parameter with a stray space isn't the name in the body" {
+  var model = model_of(["bill: money", "x = f(bill)"])
+  model.add_helper("f", [" v"], "2 * v")
+  report = infer(model)
+  expect "{report.variables["x"]}" == "undetermined, dim(v)" and report.needs_declaration == ["v"]
+}
