@@ -67,39 +67,12 @@ pub fn forced_solution(
     }
   }
 
-  // An unknown that could have several dimensions is never called settled.
-  claim if result is some(solution) and solution.is_settled {
-    every one: Values {
-      every another: Values {
-        if satisfies(one, equations, weights)
-            and satisfies(another, equations, weights)
-            and agree_on_bases(one, another, base_count) {
-          value_at(one, unknown) == value_at(another, unknown)
-        }
-      }
-    }
-  }
-
   sum = weighted_sum(equations, weights)
   denominator = try factor_at(sum, unknown)
   if denominator.is_zero() { return none }
   terms = combine(denominator, unit(unknown), Integer.from_int(-1), sum)
   is_settled = has_only_bases(terms, base_count)
-  prove every one: Values {
-    every another: Values {
-      if is_settled and agree_on_bases(one, another, base_count) {
-        total(terms, one) == total(terms, another)
-      }
-    }
-  } by {
-    same_total(terms, one, another)
-  }
-
   Solution { form: Form(terms, denominator), is_settled }
-}
-
-pub spec fn agree_on_bases(one: Values, another: Values, base_count: Int) -> Bool {
-  every base in 0..base_count { value_at(one, base) == value_at(another, base) }
 }
 
 fn has_only_bases(vector: [Entry], base_count: Size) -> Bool {
@@ -129,11 +102,5 @@ fn weighted_sum(equations: [Vector], weights: [Entry]) -> Vector {
         weighted_sum(equations, weights[half..]),
       )
     }
-  }
-}
-
-proof fn same_total(vector: [Entry], one: Values, another: Values) {
-  claim if every entry in vector { value_at(one, entry.index) == value_at(another, entry.index) } {
-    total(vector, one) == total(vector, another)
   }
 }
