@@ -13,7 +13,7 @@ import scan { ParseError }
 import ./src/constant
 import ./src/constraints
 import ./src/diagnosing
-import ./src/diagnosis
+import ./src/advice
 import ./src/dimension
 import ./src/expression
 import ./src/fraction
@@ -42,13 +42,13 @@ pub type Source = model.Source
 pub type Rule = constraints.Rule
 
 // What a diagnosis has.
-pub type Diagnosis = diagnosis.Diagnosis
-pub type Outcome = diagnosis.Outcome
-pub type Explanation = diagnosis.Explanation
-pub type Change = diagnosis.Change
-pub type Remedy = diagnosis.Remedy
-pub type Part = diagnosis.Part
-pub type Mismatch = diagnosis.Mismatch
+pub type Diagnosis = advice.Diagnosis
+pub type Outcome = advice.Outcome
+pub type Explanation = advice.Explanation
+pub type Change = advice.Change
+pub type Remedy = advice.Remedy
+pub type Part = advice.Part
+pub type Mismatch = advice.Mismatch
 
 // What a call fails with.
 pub type ModelError = model.ModelError

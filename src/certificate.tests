@@ -1,5 +1,5 @@
 import ./fraction { Fraction }
-import ./vectors { sparse }
+import ./fixtures { sparse }
 
 // Over the bases length and time, and the unknowns x and y: x = length, x = time, and y^2 = x.
 fn sample() -> List<Vector> {

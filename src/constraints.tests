@@ -1,4 +1,4 @@
-import ./vectors { sparse }
+import ./fixtures { sparse }
 
 fn system_of(formula: Str) -> System {
   var model = Model(["length"])

@@ -1,6 +1,6 @@
 import random
 import ./elimination { eliminate }
-import ./vectors { positions, sparse }
+import ./fixtures { positions, sparse }
 
 // The plain version tries every subset of the equations, as a bit mask. Each equation has two base
 // dimensions and then four unknowns, and the first declares an unknown.

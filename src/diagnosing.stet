@@ -2,7 +2,7 @@
 
 import ./best { most_listed }
 import ./constraints { System }
-import ./diagnosis { Change, Diagnosis, Explanation, Remedy }
+import ./advice { Change, Diagnosis, Explanation, Remedy }
 import ./dimension { Dimension }
 import ./explanations { explain }
 import ./guarantees { is_right, settles }

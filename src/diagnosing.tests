@@ -1,4 +1,4 @@
-import ./diagnosis { Part }
+import ./advice { Part }
 import ./parser { parse_dimension }
 
 fn model_with_slip() -> Model {

@@ -1,4 +1,4 @@
-import ./vectors { positions, sparse }
+import ./fixtures { positions, sparse }
 
 // These have one base dimension, and then the unknowns x and y.
 test "two equations settle two unknowns" {

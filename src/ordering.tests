@@ -1,4 +1,4 @@
-import ./vectors { sparse }
+import ./fixtures { sparse }
 
 // Each equation has one base dimension, and then its unknowns.
 test "equations come in order of their distance from those that settle an unknown" {

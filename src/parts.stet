@@ -7,7 +7,7 @@
 import ./builtins { builtin }
 import ./constant { constant_value }
 import ./constraints { Position, System }
-import ./diagnosis { Mismatch, Part }
+import ./advice { Mismatch, Part }
 import ./dimension { Dimension, Power }
 import ./elimination { Echelon, Row, eliminate_all }
 import ./expression { Expression }

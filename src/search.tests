@@ -1,7 +1,7 @@
 import random
 import ./elimination { eliminate_all }
 import ./vector { Vector }
-import ./vectors { positions, sparse }
+import ./fixtures { positions, sparse }
 
 const statement_count = 7
 

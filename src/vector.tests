@@ -1,4 +1,4 @@
-import ./vectors { sparse }
+import ./fixtures { sparse }
 
 test "combining agrees with plain arithmetic" (p: i8, a: [i8; 5], q: i8, b: [i8; 5]) {
   combined = combine(
