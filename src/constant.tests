@@ -22,9 +22,9 @@ test "a value that doesn't exist, or wouldn't fit in memory, is refused" {
 // A constant expression, with its exact value and the most digits that any step of it has.
 data Worked { tree: Expression, value: Fraction, most_digits: Size }
 
-fn worked(take tree: Expression, take value: Fraction, parts: [Worked]) -> Worked {
+fn worked(take tree: Expression, take value: Fraction, children: [Worked]) -> Worked {
   digits = [value.numerator, value.denominator].map(each => each.magnitude.decimal().size)
-  most_digits = (digits + parts.map(part => part.most_digits)).max() else 0
+  most_digits = (digits + children.map(child => child.most_digits)).max() else 0
   Worked { tree, value, most_digits }
 }
 

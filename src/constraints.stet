@@ -31,8 +31,8 @@ pub fn Origin.is_call_of(self, helpers: Set<Text>) -> Bool {
   @rule is :fits_helper(name) | :returned_by_helper(name) and helpers.has(name)
 }
 
-// The equations' indexes are the bases, then the variables, then unknowns for parts of expressions.
-// The declarations' equations come first.
+// The equations' indexes are the bases, then the variables, then unknowns for subexpressions.
+// An equation's *position* is its number in the list, and the declarations' come first.
 pub type System {
   pub readonly names: List<Text>,
   pub readonly base_count: Size,
@@ -48,10 +48,10 @@ pub type System {
   // variables or contradict themselves.
   pub readonly binding_helpers: Set<Text> = Set(),
 
-  // For each position that's scaled, the unknown that it's multiplied by, and its form before that.
+  // For each location that's scaled, the unknown that it's multiplied by, and its form before that.
   // These unknowns come just after the variables, so that they're the same at every call.
-  pub readonly factor_indexes: Map<Position, Size> = Map(),
-  pub readonly unscaled_forms: Map<Position, Form> = Map(),
+  pub readonly factor_indexes: Map<Location, Size> = Map(),
+  pub readonly unscaled_forms: Map<Location, Form> = Map(),
 
   // The formulas that just give an input its value. They require nothing, but are walked like any
   // other, since a bad exponent in one is still an error.
@@ -73,8 +73,8 @@ pub type System {
     })
     and @names[@base_count..].all_distinct(name => name)
 
-// The expression at each `scaled` position is multiplied by an unknown of its own.
-pub fn System.of_model(model: Model, scaled: [Position] = []) -> System fails ModelError {
+// The expression at each `scaled` location is multiplied by an unknown of its own.
+pub fn System.of_model(model: Model, scaled: [Location] = []) -> System fails ModelError {
   // An input's value says nothing about any dimension.
   claim if succeeds {
     every origin in result.origins { not model.gives_value_in(origin.source) }
@@ -90,21 +90,21 @@ pub fn System.of_model(model: Model, scaled: [Position] = []) -> System fails Mo
     next_index: model.bases.size + variables.size,
   }
 
-  for position in scaled {
-    system.factor_indexes[position] = system.next_index
+  for location in scaled {
+    system.factor_indexes[location] = system.next_index
     system.next_index += 1
   }
 
   for variable in model.declarations.keys().sorted() {
-    position = Position { source: :declaration(variable) }
+    location = Location { source: :declaration(variable) }
     dimension = model.declarations[variable]
-    declared = system.dimension_form(dimension, position)
-    system.equate(system.variable_form(variable), declared, position, :declared(dimension))
+    declared = system.dimension_form(dimension, location)
+    system.equate(system.variable_form(variable), declared, location, :declared(dimension))
   }
 
   for name in callees_first(model) { system.add_helper(name, model.helpers[name]) }
   for label in labels_by_content(model) {
-    _ = system.walk(model.formulas[label], Position { source: :formula(label) })
+    _ = system.walk(model.formulas[label], Location { source: :formula(label) })
   }
 
   system
@@ -143,12 +143,12 @@ fn variables_to_leave_free_first(model: Model) -> List<Text> {
       if formula.gives_value() { inputs.add(name) } else { outputs.add(name) }
     }
 
-    formula.each_part(part => if part is :variable(name) { variables.add(name) })
+    formula.each_subexpression(each => if each is :variable(name) { variables.add(name) })
   }
 
   for _, helper in model.helpers {
-    helper.body.each_part(part => {
-      if part is :variable(name) and not helper.parameters.has(name) { variables.add(name) }
+    helper.body.each_subexpression(each => {
+      if each is :variable(name) and not helper.parameters.has(name) { variables.add(name) }
     })
   }
 
@@ -170,7 +170,7 @@ fn System.add_helper(edit self, name: Str, helper: Helper) {
   @parameter_indexes = numbered(helper.parameters, first_parameter)
   @next_index += count
   returned = @fresh_unknown()
-  body = @walk_scaled(helper.body, Position { source: :helper(name) })
+  body = @walk_scaled(helper.body, Location { source: :helper(name) })
   @parameter_indexes.clear()
   equations = @equations[first_equation..] + [returned.equation_with(body)]
   @schemes[name] = Scheme.of_body(equations, first_parameter, count, @base_count)
@@ -180,57 +180,57 @@ fn System.add_helper(edit self, name: Str, helper: Helper) {
   }
 }
 
-// Where the walk has got to.
-pub data Position { source: Source, path: List<Size> = [] }
+// Where an expression is in a model. The path leads from the top of the statement's tree.
+pub data Location { source: Source, path: List<Size> = [] }
 
-pub fn Position.child(self, at: Size) -> Position { Position { ..self, path: @path + [at] } }
+pub fn Location.child(self, at: Size) -> Location { Location { ..self, path: @path + [at] } }
 
-fn Position.error(self, take problem: Problem) -> ModelError {
+fn Location.error(self, take problem: Problem) -> ModelError {
   ModelError { source: @source, problem }
 }
 
 // Returns the expression's dimension, and adds the equations that it needs in order to have one.
-fn System.walk(edit self, expression: Expression, position: Position) -> Form fails ModelError {
+fn System.walk(edit self, expression: Expression, location: Location) -> Form fails ModelError {
   match expression {
     // Zero is the same in every unit, so it fits any dimension.
     :number(value) => if value.is_zero() { @fresh_unknown() } else { Form.pure() }
-    :quantity(_, dimension) => @dimension_form(dimension, position)
+    :quantity(_, dimension) => @dimension_form(dimension, location)
     :variable(name) => @variable_form(name)
-    :sum(_) => @walk_matching(expression, 0, position, :matches_other_terms)
-    :negate(_) => @walk_child(expression, 0, position)
+    :sum(_) => @walk_matching(expression, 0, location, :matches_other_terms)
+    :negate(_) => @walk_child(expression, 0, location)
     :product(factors) => {
       var product = Form.pure()
       for at in 0..factors.size {
-        product = product.times(@walk_child(expression, at, position))
+        product = product.times(@walk_child(expression, at, location))
       }
 
       product
     }
-    :reciprocal(_) => @walk_child(expression, 0, position).pow(Fraction(-1))
-    :power(_, _) => @walk_power(expression, position)
+    :reciprocal(_) => @walk_child(expression, 0, location).pow(Fraction(-1))
+    :power(_, _) => @walk_power(expression, location)
     :compare(_, _, _) => {
-      left = @walk_child(expression, 0, position)
-      right = @walk_child(expression, 1, position)
-      @equate(left, right, position, :sides_match)
+      left = @walk_child(expression, 0, location)
+      right = @walk_child(expression, 1, location)
+      @equate(left, right, location, :sides_match)
       Form.pure()
     }
-    :call(name, _) if @schemes.has(name) => @walk_helper_call(name, expression, position)
+    :call(name, _) if @schemes.has(name) => @walk_helper_call(name, expression, location)
     :call(name, arguments) => {
-      function = builtin(name) else fail position.error(:unknown_function(name))
-      if not function.accepts(arguments.size) { fail position.error(:wrong_argument_count(name)) }
-      @walk_builtin(name, function.behavior, expression, position)
+      function = builtin(name) else fail location.error(:unknown_function(name))
+      if not function.accepts(arguments.size) { fail location.error(:wrong_argument_count(name)) }
+      @walk_builtin(name, function.behavior, expression, location)
     }
   }
 }
 
-fn System.walk_child(edit self, parent: Expression, at: Size, position: Position) -> Form {
-  @walk_scaled(parent.child(at), position.child(at))
+fn System.walk_child(edit self, parent: Expression, at: Size, location: Location) -> Form {
+  @walk_scaled(parent.child(at), location.child(at))
 }
 
-fn System.walk_scaled(edit self, expression: Expression, position: Position) -> Form {
-  form = @walk(expression, position)
-  factor = @factor_indexes.get(position) else return form
-  @unscaled_forms[position] = form
+fn System.walk_scaled(edit self, expression: Expression, location: Location) -> Form {
+  form = @walk(expression, location)
+  factor = @factor_indexes.get(location) else return form
+  @unscaled_forms[location] = form
   form.times(Form.of_index(factor))
 }
 
@@ -240,11 +240,11 @@ fn System.walk_as(
   needed: Form,
   parent: Expression,
   at: Size,
-  position: Position,
+  location: Location,
   rule: Rule,
 ) {
-  found = @walk_child(parent, at, position)
-  @equate(found, needed, position.child(at), rule)
+  found = @walk_child(parent, at, location)
+  @equate(found, needed, location.child(at), rule)
 }
 
 // Requires the children from `first` on to match. Each is compared with a new unknown, and not with
@@ -253,20 +253,20 @@ fn System.walk_matching(
   edit self,
   parent: Expression,
   first: Size,
-  position: Position,
+  location: Location,
   rule: Rule,
 ) -> Form {
-  if parent.child_count() == first + 1 { return @walk_child(parent, first, position) }
+  if parent.child_count() == first + 1 { return @walk_child(parent, first, location) }
   common = @fresh_unknown()
-  for at in first..parent.child_count() { @walk_as(common, parent, at, position, rule) }
+  for at in first..parent.child_count() { @walk_as(common, parent, at, location, rule) }
   common
 }
 
-fn System.walk_power(edit self, power: Expression, position: Position) -> Form {
-  constant = constant_value(power.child(1)) catch e { fail position.error(:bad_exponent(e)) }
-  if constant is some(exponent) { return @walk_child(power, 0, position).pow(exponent) }
-  @walk_as(Form.pure(), power, 0, position, :pure_under_variable_exponent)
-  @walk_as(Form.pure(), power, 1, position, :pure_exponent)
+fn System.walk_power(edit self, power: Expression, location: Location) -> Form {
+  constant = constant_value(power.child(1)) catch e { fail location.error(:bad_exponent(e)) }
+  if constant is some(exponent) { return @walk_child(power, 0, location).pow(exponent) }
+  @walk_as(Form.pure(), power, 0, location, :pure_under_variable_exponent)
+  @walk_as(Form.pure(), power, 1, location, :pure_exponent)
   Form.pure()
 }
 
@@ -275,70 +275,70 @@ fn System.walk_builtin(
   name: Str,
   behavior: Behavior,
   call: Expression,
-  position: Position,
+  location: Location,
 ) -> Form {
   match behavior {
     :pure_numbers => {
       for at in 0..call.child_count() {
-        @walk_as(Form.pure(), call, at, position, :pure_argument(name))
+        @walk_as(Form.pure(), call, at, location, :pure_argument(name))
       }
 
       Form.pure()
     }
-    :matching => @walk_matching(call, 0, position, :matches_other_arguments(name))
+    :matching => @walk_matching(call, 0, location, :matches_other_arguments(name))
     :angle => {
-      _ = @walk_matching(call, 0, position, :matches_other_arguments(name))
+      _ = @walk_matching(call, 0, location, :matches_other_arguments(name))
       Form.pure()
     }
     :logical => {
-      for at in 0..call.child_count() { _ = @walk_child(call, at, position) }
+      for at in 0..call.child_count() { _ = @walk_child(call, at, location) }
       Form.pure()
     }
-    :root(degree) => @walk_child(call, 0, position).pow(Fraction(1, degree))
-    :power => @walk_power(call, position)
+    :root(degree) => @walk_child(call, 0, location).pow(Fraction(1, degree))
+    :power => @walk_power(call, location)
     :choice => {
-      _ = @walk_child(call, 0, position)
-      @walk_matching(call, 1, position, :matches_other_arguments(name))
+      _ = @walk_child(call, 0, location)
+      @walk_matching(call, 1, location, :matches_other_arguments(name))
     }
     :rounding => {
       if call.child_count() == 2 {
-        @walk_as(Form.pure(), call, 1, position, :pure_argument(name))
+        @walk_as(Form.pure(), call, 1, location, :pure_argument(name))
       }
 
-      @walk_child(call, 0, position)
+      @walk_child(call, 0, location)
     }
   }
 }
 
-fn System.walk_helper_call(edit self, name: Str, call: Expression, position: Position) -> Form {
+fn System.walk_helper_call(edit self, name: Str, call: Expression, location: Location) -> Form {
   scheme = @schemes[name]
   if call.child_count() != scheme.parameters.size {
-    fail position.error(:wrong_argument_count(name))
+    fail location.error(:wrong_argument_count(name))
   }
 
-  @calls.push((position.source, name))
+  @calls.push((location.source, name))
   var arguments = List<Form>()
   for at, parameter in scheme.parameters {
-    arguments.push(@walk_child(call, at, position))
+    arguments.push(@walk_child(call, at, location))
     needed = parameter else continue
     fitting = scheme.apply(needed, arguments)
-    @equate(arguments[at], fitting, position.child(at), :fits_helper(name))
+    @equate(arguments[at], fitting, location.child(at), :fits_helper(name))
   }
 
   // The result gets an equation of its own, so that a conflict which relies on it lists the call.
   returned = @fresh_unknown()
   if scheme.result is some(form) {
     given = scheme.apply(form, arguments)
-    @equate(returned, given, position, :returned_by_helper(name))
+    @equate(returned, given, location, :returned_by_helper(name))
   }
 
   returned
 }
 
-fn System.equate(edit self, left: Form, right: Form, position: Position, rule: Rule) {
-  if @value_formulas.has(position.source) { return }
+fn System.equate(edit self, left: Form, right: Form, location: Location, rule: Rule) {
+  if @value_formulas.has(location.source) { return }
   @equations.push(left.equation_with(right))
-  @origins.push(Origin { source: position.source, path: position.path, rule })
+  @origins.push(Origin { source: location.source, path: location.path, rule })
 }
 
 fn System.fresh_unknown(edit self) -> Form {
@@ -350,10 +350,10 @@ fn System.variable_form(self, name: Str) -> Form {
   Form.of_index(@parameter_indexes.get(name) else @variable_indexes[name])
 }
 
-fn System.dimension_form(self, dimension: Dimension, position: Position) -> Form {
+fn System.dimension_form(self, dimension: Dimension, location: Location) -> Form {
   var form = Form.pure()
   for power in dimension.powers {
-    index = @base_indexes.get(power.name) else fail position.error(:unknown_base(power.name))
+    index = @base_indexes.get(power.name) else fail location.error(:unknown_base(power.name))
     form = form.times(Form.of_index(index).pow(power.exponent))
   }
 

@@ -1,6 +1,6 @@
 import random
 import ./elimination { eliminate }
-import ./fixtures { positions, sparse }
+import ./fixtures { numbers_below, sparse }
 
 // The plain version tries every subset of the equations, as a bit mask. Each equation has two base
 // dimensions and then four unknowns, and the first declares an unknown.
@@ -21,7 +21,7 @@ fn rank(take matrix: List<List<Int>>) -> Int {
   count
 }
 
-fn members(mask: Int) -> List<Size> { positions(8).filter(at => ((mask >> at) & 1) == 1) }
+fn members(mask: Int) -> List<Size> { numbers_below(8).filter(at => ((mask >> at) & 1) == 1) }
 
 // A system has a solution exactly when its right-hand sides don't add to its rank.
 fn is_solvable(equations: [Equation], mask: Int) -> Bool {
@@ -58,7 +58,7 @@ fn random_trusted(equations: [Equation], seed: u64) -> Int {
 }
 
 fn dependencies_of(equations: [Equation], trusted: Int) -> List<Row> {
-  order = positions(equations.size).sorted_by(at => not members(trusted).has(at))
+  order = numbers_below(equations.size).sorted_by(at => not members(trusted).has(at))
   eliminate(equations.map(row => sparse(row)), order, 2).dependencies
 }
 

@@ -19,7 +19,7 @@ pub data Row { terms: Vector, weights: Vector }
 // For a row with no unknowns, whether any base dimension is left in it.
 pub fn Row.is_contradiction(self) -> Bool { not @terms.is_empty() }
 
-// Adds the multiple of `other` that cancels a part which is `own` here and `others` there.
+// Adds the multiple of `other` that cancels a factor which is `own` here and `others` there.
 pub fn Row.cancel(self, own: Integer, other: Row, others: Integer) -> Row {
   claim if is_sparse(@terms) and is_sparse(other.terms) { is_sparse(result.terms) }
   claim every values: Values {

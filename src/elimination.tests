@@ -1,4 +1,4 @@
-import ./fixtures { positions, sparse }
+import ./fixtures { numbers_below, sparse }
 
 // These have one base dimension, and then the unknowns x and y.
 test "two equations settle two unknowns" {
@@ -24,7 +24,7 @@ type Small = Int where -2 <= it <= 2
 
 test "every row is the sum that its weights say" (rows: List<[Small; 5]>) {
   equations = rows.map(row => sparse(row.map(n => Int(n))))
-  var echelon = eliminate(equations, positions(rows.size), 1)
+  var echelon = eliminate(equations, numbers_below(rows.size), 1)
   echelon.solve_below(5)
   made = echelon.pivots.values() + echelon.dependencies
   expect made.size == rows.size

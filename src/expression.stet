@@ -33,9 +33,9 @@ pub Expression is Shown {
       :number(value) => number_text(value)
       :quantity(value, dimension) => "{number_text(value)} [{dimension}]"
       :variable(name) => name
-      :sum(terms) => sum_text(terms)
+      :sum(terms) => terms_text(terms)
       :negate(inner) => "-{inner.text_at(:sign)}"
-      :product(factors) => product_text(factors)
+      :product(factors) => factors_text(factors)
       :reciprocal(inner) => "1 / {inner.text_at(:sign)}"
       :power(base, exponent) => "{base.text_at(:atom)}^{exponent.text_at(:sign)}"
       :compare(relation, left, right) => {
@@ -69,9 +69,9 @@ pub fn Expression.child(self, at: Size) -> read Expression {
 }
 
 // Calls `visit` on this expression and on each one inside it.
-internal fn Expression.each_part(self, visit: fn(Expression)) {
+internal fn Expression.each_subexpression(self, visit: fn(Expression)) {
   visit(self)
-  for at in 0..@child_count() { @child(at).each_part(visit) }
+  for at in 0..@child_count() { @child(at).each_subexpression(visit) }
 }
 
 // Whether a whole formula, such as `price = 12`, just gives an input its value.
@@ -89,30 +89,30 @@ fn Expression.is_plain_numbers(self) -> Bool {
   }
 }
 
-// Returns the part that's reached by taking each of these children in turn.
-internal fn Expression.part_at(self, path: [Size]) -> Expression {
+// Returns the subexpression that's reached by taking each of these children in turn.
+internal fn Expression.subexpression_at(self, path: [Size]) -> Expression {
   [at, ..] = path else return self
-  @child(at).part_at(path[1..])
+  @child(at).subexpression_at(path[1..])
 }
 
 // Which occurrence of its expression the path leads to, counting from 1 and from left to right.
 // Returns none if it's the only one.
 internal fn Expression.occurrence_at(self, path: [Size]) -> Size? {
-  part = @part_at(path)
-  if @count_of(part) == 1 { none } else { @count_before(path, part) + 1 }
+  sought = @subexpression_at(path)
+  if @count_of(sought) == 1 { none } else { @count_before(path, sought) + 1 }
 }
 
-fn Expression.count_of(self, part: Expression) -> Size {
-  if @reads_as(part) { return 1 }
+fn Expression.count_of(self, sought: Expression) -> Size {
+  if @reads_as(sought) { return 1 }
   var count: Size = 0
-  for at in 0..@child_count() { count += @child(at).count_of(part) }
+  for at in 0..@child_count() { count += @child(at).count_of(sought) }
   count
 }
 
-fn Expression.count_before(self, path: [Size], part: Expression) -> Size {
+fn Expression.count_before(self, path: [Size], sought: Expression) -> Size {
   [at, ..] = path else return 0
-  var count = @child(at).count_before(path[1..], part)
-  for earlier in 0..at { count += @child(earlier).count_of(part) }
+  var count = @child(at).count_before(path[1..], sought)
+  for earlier in 0..at { count += @child(earlier).count_of(sought) }
   count
 }
 
@@ -131,7 +131,7 @@ fn Expression.is_one_number(self) -> Bool {
   self is :number(_) | :negate(:number(_)) | :sum([]) | :product([])
 }
 
-// Multiplies the part at the end of this path by a number of the given dimension.
+// Multiplies whatever is at the end of this path by a number of the given dimension.
 internal fn Expression.multiply_at(edit self, path: [Size], factor: Dimension) {
   [at, ..] = path else {
     self = :product([:quantity(Fraction(1), copy factor), self])
@@ -155,7 +155,7 @@ internal fn Expression.multiply_at(edit self, path: [Size], factor: Dimension) {
 // one term and that term.
 internal fn Expression.sort_key(self) -> List<(Text, Size)> {
   var key = List<(Text, Size)>()
-  @each_part(part => key.push((part.heading(), part.child_count())))
+  @each_subexpression(each => key.push((each.heading(), each.child_count())))
   key
 }
 
@@ -194,7 +194,7 @@ fn Expression.text_at(self, needed: Binding) -> Text {
   if Int(@binding()) < Int(needed) { "({self})" } else { "{self}" }
 }
 
-fn sum_text(terms: [Expression]) -> Text {
+fn terms_text(terms: [Expression]) -> Text {
   [first, ..] = terms else return "0"
   var text = first.text_at(:product)
   for term in terms[1..] {
@@ -207,7 +207,7 @@ fn sum_text(terms: [Expression]) -> Text {
   text
 }
 
-fn product_text(factors: [Expression]) -> Text {
+fn factors_text(factors: [Expression]) -> Text {
   [first, ..] = factors else return "1"
   var text = first.text_at(:sign)
   for factor in factors[1..] {

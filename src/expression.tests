@@ -15,13 +15,13 @@ test "a number is written as a decimal if it has one" {
   expect number_text(Fraction(1, 3)) == "(1/3)"
 }
 
-test "every part is visited, and can be found by its path" {
+test "every subexpression is visited, and can be found by its path" {
   a = Expression.variable("a")
   tree = Expression.compare(:equal, a, :call("f", [:negate(a), :power(a, :variable("n"))]))
   var seen = List<Text>()
-  tree.each_part(part => seen.push("{part}"))
+  tree.each_subexpression(each => seen.push("{each}"))
   expect seen == ["a = f(-a, a^n)", "a", "f(-a, a^n)", "-a", "a", "a^n", "a", "n"]
-  expect tree.part_at([1, 1, 1]) == :variable("n")
+  expect tree.subexpression_at([1, 1, 1]) == :variable("n")
 }
 
 test "trees that are written the same are occurrences of one expression" {

@@ -1,4 +1,4 @@
-// Helpers for the tests that work on equations.
+// Short ways to write vectors and lists, for the tests that work on equations.
 
 import big { Integer }
 import ./vector { Entry, Vector }
@@ -14,4 +14,4 @@ pub fn sparse(factors: [Int]) -> Vector {
   vector
 }
 
-pub fn positions(count: Size) -> List<Size> { List.filled_by(count, position => position) }
+pub fn numbers_below(count: Size) -> List<Size> { List.filled_by(count, n => n) }

@@ -73,8 +73,8 @@ pub fn callees_first(model: Model) -> List<Text> fails ModelError {
   names = model.helpers.keys().sorted()
   var calls = List<(Text, Text)>()
   for caller in names {
-    model.helpers[caller].body.each_part(part => {
-      if part is :call(callee, _) and model.helpers.has(callee) { calls.push((caller, callee)) }
+    model.helpers[caller].body.each_subexpression(each => {
+      if each is :call(callee, _) and model.helpers.has(callee) { calls.push((caller, callee)) }
     })
   }
 

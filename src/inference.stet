@@ -174,8 +174,8 @@ fn place(model: Model, origin: Origin, is_suspect: Bool) -> Place {
 
   expression: Expression = match origin.source {
     :declaration(variable) => :variable(variable)
-    :formula(label) => model.formulas[label].part_at(origin.path)
-    :helper(name) => model.helpers[name].body.part_at(origin.path)
+    :formula(label) => model.formulas[label].subexpression_at(origin.path)
+    :helper(name) => model.helpers[name].body.subexpression_at(origin.path)
   }
 
   Place { source: origin.source, path: origin.path, expression, rule: origin.rule, is_suspect }

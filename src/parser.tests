@@ -75,11 +75,11 @@ fn grown(
   edit rng: random.Rng,
   start: Str,
   ways: [Text],
-  part: fn(edit random.Rng) -> Text,
+  large: fn(edit random.Rng) -> Text,
 ) -> Text {
   var text: Text = start
   for _ in 0..rng.below(4) {
-    text = ways[rng.below(ways.size)].replace("?", text).replace("N", part(edit rng))
+    text = ways[rng.below(ways.size)].replace("?", text).replace("N", large(edit rng))
   }
 
   text

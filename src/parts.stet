@@ -6,7 +6,7 @@
 
 import ./builtins { builtin }
 import ./constant { constant_value }
-import ./constraints { Position, System }
+import ./constraints { Location, System }
 import ./advice { Mismatch, Part }
 import ./dimension { Dimension, Power }
 import ./elimination { Echelon, Row, eliminate_all }
@@ -19,28 +19,28 @@ import ./vector { factor_at, unit }
 // The model has to have a contradiction.
 pub fn parts_to_multiply(model: Model, source: Source) -> List<Part> {
   tree = model.tree(source)
-  var positions = List<Position>()
-  if source is :helper(_) { positions.push(Position { source }) }
-  add_parts(edit positions, model, tree, Position { source })
+  var locations = List<Location>()
+  if source is :helper(_) { locations.push(Location { source }) }
+  add_parts(edit locations, model, tree, Location { source })
 
-  system = System.of_model(model, scaled: positions)
-  equations = system.equations + positions.map(position => unit(system.factor_indexes[position]))
+  system = System.of_model(model, scaled: locations)
+  equations = system.equations + locations.map(location => unit(system.factor_indexes[location]))
   echelon = eliminate_all(equations, system.base_count)
   contradiction = echelon.dependencies.first_where(row => row.is_contradiction())
     else panic("an explanation needs each of its statements")
 
   var parts = List<Part>()
-  for at, position in positions {
+  for at, location in locations {
     mend = Mend { contradiction, equation: system.equations.size + at }
     if not mend.works(echelon) { continue }
-    factor = mend.dimension_of(Form.of_index(system.factor_indexes[position]), system, echelon)
+    factor = mend.dimension_of(Form.of_index(system.factor_indexes[location]), system, echelon)
       else panic("if two factors would do then any would, and 1 doesn't")
 
-    now = mend.dimension_of(system.unscaled_forms[position], system, echelon)
+    now = mend.dimension_of(system.unscaled_forms[location], system, echelon)
     parts.push(Part {
-      path: position.path,
-      expression: tree.part_at(position.path),
-      occurrence: tree.occurrence_at(position.path),
+      path: location.path,
+      expression: tree.subexpression_at(location.path),
+      occurrence: tree.occurrence_at(location.path),
       factor,
       mismatch: now.map(has => Mismatch { has, needs: has.times(factor) }),
     })
@@ -50,8 +50,8 @@ pub fn parts_to_multiply(model: Model, source: Source) -> List<Part> {
 }
 
 // Adds the parts inside an expression, each before those inside it.
-fn add_parts(edit parts: List<Position>, model: Model, expression: Expression, position: Position) {
-  has_constant_exponent = is_power(model, expression) and is_constant(expression.child(1))
+fn add_parts(edit parts: List<Location>, model: Model, expression: Expression, location: Location) {
+  has_constant_exponent = raises_to_constant(model, expression)
   for at in 0..if has_constant_exponent { 1 } else { expression.child_count() } {
     is_part = match expression {
       :sum(_) | :call(_, _) => true
@@ -61,21 +61,24 @@ fn add_parts(edit parts: List<Position>, model: Model, expression: Expression, p
         false
     }
 
-    if is_part { parts.push(position.child(at)) }
-    add_parts(edit parts, model, expression.child(at), position.child(at))
+    if is_part { parts.push(location.child(at)) }
+    add_parts(edit parts, model, expression.child(at), location.child(at))
   }
 }
 
-fn is_power(model: Model, expression: Expression) -> Bool {
-  if expression is :call(name, _) {
+// Whether the expression is `a^b` or `pow(a, b)`, and b is constant.
+fn raises_to_constant(model: Model, expression: Expression) -> Bool {
+  is_power = if expression is :call(name, _) {
     not model.helpers.has(name) and builtin(name)?.behavior == :power
   } else {
     expression is :power(_, _)
   }
-}
 
-fn is_constant(exponent: Expression) -> Bool {
-  value = constant_value(exponent) catch _ { panic("a model with a bad exponent was refused") }
+  if not is_power { return false }
+  value = constant_value(expression.child(1)) catch _ {
+    panic("a model with a bad exponent was refused")
+  }
+
   value is not none
 }
 

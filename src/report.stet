@@ -131,18 +131,18 @@ pub Conflict is Shown {
 
 pub Place is Shown {
   fn text(self) -> Text {
-    part = "`{@expression}`"
+    quoted = "`{@expression}`"
     requirement = match @rule {
-      :declared(dimension) => "{part} is {dimension}"
-      :matches_other_terms => "{part} must match the other terms of its sum"
-      :sides_match => "the sides of {part} must match"
-      :matches_other_arguments(function) => "{part} must match the other values in {function}"
-      :pure_argument(function) => "{part} must be a pure number, for {function}"
-      :fits_helper(helper) => "{part} must fit the signature of {helper}"
-      :returned_by_helper(helper) => "{part} has the dimension that {helper} returns"
-      :pure_exponent => "{part} must be a pure number, as it's an exponent"
+      :declared(dimension) => "{quoted} is {dimension}"
+      :matches_other_terms => "{quoted} must match the other terms of its sum"
+      :sides_match => "the sides of {quoted} must match"
+      :matches_other_arguments(function) => "{quoted} must match the other values in {function}"
+      :pure_argument(function) => "{quoted} must be a pure number, for {function}"
+      :fits_helper(helper) => "{quoted} must fit the signature of {helper}"
+      :returned_by_helper(helper) => "{quoted} has the dimension that {helper} returns"
+      :pure_exponent => "{quoted} must be a pure number, as it's an exponent"
       :pure_under_variable_exponent =>
-        "{part} must be a pure number, as its exponent isn't a constant"
+        "{quoted} must be a pure number, as its exponent isn't a constant"
     }
 
     "{@source}: {requirement}"

@@ -173,7 +173,7 @@ fn Search.branch(self, group: [Link], open: Set<Size>, size: Size, wanted: Wante
 // contradictions, as the links of a chain are. The most used go first, since keeping those may
 // split the group.
 fn lookalikes(group: [Link], open: Set<Size>, size: Size) -> List<List<Size>> {
-  statements = shortest_contradiction(group, open)
+  statements = statements_to_try(group, open)
 
   // With `size` separate contradictions, an explanation has just one statement of each. Telling
   // those apart by the other contradictions that happen to run through them would only be slower.
@@ -235,7 +235,7 @@ fn few_contradictions(group: [Link]) -> List<Link>? {
 
 // The statements that are explanations by themselves.
 fn Search.cures(self, links: [Link], open: Set<Size>) -> List<Size> {
-  shortest_contradiction(links, open).filter(each => is_cure(links, @candidates[each].equations))
+  statements_to_try(links, open).filter(each => is_cure(links, @candidates[each].equations))
 }
 
 fn Search.any_of(self, statements: [Size]) -> Best? {
@@ -311,7 +311,7 @@ fn avoiding(take original: Row, equations: Set<Size>, edit spent: List<Spent>) -
 }
 
 // The open statements of the contradiction that has the fewest.
-fn shortest_contradiction(links: [Link], open: Set<Size>) -> List<Size> {
+fn statements_to_try(links: [Link], open: Set<Size>) -> List<Size> {
   contradictions(links, open).min_by(statements => statements.size)
     else panic("the search stops once there's no contradiction")
 }

@@ -1,7 +1,7 @@
 import random
 import ./elimination { eliminate_all }
 import ./vector { Vector }
-import ./fixtures { positions, sparse }
+import ./fixtures { numbers_below, sparse }
 
 const statement_count = 7
 
@@ -14,7 +14,7 @@ fn random_equations(edit rng: random.Rng, count: Size) -> List<Vector> {
 
 // An equation may go with no statement, or with several, as a call of a helper does.
 fn random_candidates(edit rng: random.Rng, equation_count: Size) -> Map<Size, Candidate> {
-  var candidates = Map.of(positions(statement_count), statement => {
+  var candidates = Map.of(numbers_below(statement_count), statement => {
     (
       statement,
       Candidate { equations: Set(), alone: Best.just(statement, statement < 2, statement > 5) },
@@ -87,7 +87,7 @@ fn expect_same_as_every_set(equations: [Vector], candidates: Map<Size, Candidate
       gone.add_all(candidate.equations)
     }
 
-    kept = positions(equations.size).filter(at => not gone.has(at)).map(at => equations[at])
+    kept = numbers_below(equations.size).filter(at => not gone.has(at)).map(at => equations[at])
     if not eliminate_all(kept, 2).has_contradiction() { keep_best(edit expected, best) }
   }
 

@@ -63,9 +63,9 @@ test "a right side with a call or a written dimension isn't just a value" {
   expect report_of(lines + ["fee: time"]).conflicts.size == 1
 }
 
-test "one part that isn't a plain number is enough, wherever it is" {
-  part = each("1 [1]", "abs(1)", "pow(2, 3)", "two()", "(1 < 2)", "(1 = 1)", "share")
-  right = each("?", "-?", "1 + ?", "? - 1", "2 * ?", "2 / ?", "?^2", "2^?").replace("?", part)
+test "one piece that isn't a plain number is enough, wherever it is" {
+  piece = each("1 [1]", "abs(1)", "pow(2, 3)", "two()", "(1 < 2)", "(1 = 1)", "share")
+  right = each("?", "-?", "1 + ?", "? - 1", "2 * ?", "2 / ?", "?^2", "2^?").replace("?", piece)
   expect verdict_of("x", ["share: 1", "two() := 2", "x = {right}"]) == "1"
 }
 

@@ -74,10 +74,10 @@ test "a place shows the expression that its path leads to" (seed: u64) {
     statement = case.statements.first_where(each => each.source == place.source)
       else panic("a place is in one of the statements")
 
-    var part = copy statement.tree
-    for at in place.path { part = part.child(at) }
+    var reached = copy statement.tree
+    for at in place.path { reached = reached.child(at) }
     expect place.expression
-      == if place.source is :declaration(name) { Expression.variable(name) } else { part }
+      == if place.source is :declaration(name) { Expression.variable(name) } else { reached }
   }
 }
 

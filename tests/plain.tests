@@ -19,7 +19,7 @@ pub const list_functions: List<Text> = ["min", "max", "sum", "mean", "hypot"]
 pub data Statement { source: Source, parameters: List<Text> = [], tree: Expression }
 
 // An exponent for each symbol. A variable's symbol is its name. The others start with "~" for a
-// base, "'" for a parameter, "=" for a helper's result, and "#" for part of an expression.
+// base, "'" for a parameter, "=" for a helper's result, and "#" for a subexpression.
 pub type Exponents = Map<Text, Int>
 
 fn inverse(n: Int) -> Int {
@@ -42,16 +42,16 @@ fn residue(fraction: Fraction) -> Int {
 
 // The samples' constant exponents have no powers in them, and don't divide by zero.
 pub fn constant(tree: Expression) -> Int? {
-  var parts = List<Int>()
-  for at in 0..tree.child_count() { parts.push(try constant(tree.child(at))) }
+  var children = List<Int>()
+  for at in 0..tree.child_count() { children.push(try constant(tree.child(at))) }
   match tree {
     :number(value) => residue(value)
-    :sum(_) => parts.sum() % prime
-    :negate(_) => (-parts[0]).floor_mod(prime)
-    :reciprocal(_) => inverse(parts[0])
+    :sum(_) => children.sum() % prime
+    :negate(_) => (-children[0]).floor_mod(prime)
+    :reciprocal(_) => inverse(children[0])
     :product(_) => {
       var product = 1
-      for part in parts { product = product * part % prime }
+      for child in children { product = product * child % prime }
       product
     }
     else => none
@@ -280,9 +280,9 @@ fn Checker.measure(
   spot: Spot,
   arguments: Map<Text, Exponents>,
 ) -> Exponents {
-  var parts = List<Exponents>()
+  var children = List<Exponents>()
   for at in 0..tree.child_count() {
-    parts.push(@measure(tree.child(at), spot.child(at), arguments))
+    children.push(@measure(tree.child(at), spot.child(at), arguments))
   }
 
   match tree {
@@ -292,32 +292,32 @@ fn Checker.measure(
       @variables.push_unique(name)
       symbol(name)
     }
-    :negate(_) => parts[0]
-    :reciprocal(_) => times_power(Map(), parts[0], -1)
+    :negate(_) => children[0]
+    :reciprocal(_) => times_power(Map(), children[0], -1)
     :product(_) => {
       var product = Exponents()
-      for part in parts { product = times_power(product, part, 1) }
+      for child in children { product = times_power(product, child, 1) }
       product
     }
-    :power(_, exponent) => @raise(parts, exponent, spot)
-    :sum(_) => @common(parts, 0, spot, :matches_other_terms)
+    :power(_, exponent) => @raise(children, exponent, spot)
+    :sum(_) => @common(children, 0, spot, :matches_other_terms)
     :compare(_, _, right) => {
       rule: Rule = match (spot.source, right) {
         (some(:declaration(_)), :quantity(_, dimension)) => :declared(dimension)
         else => :sides_match
       }
 
-      @require_at(spot, rule, parts[0], parts[1])
+      @require_at(spot, rule, children[0], children[1])
       Map()
     }
     :call(name, trees) => {
       helper = @statements.first_where(each => each.source == :helper(name))
-        else return @call_builtin(name, trees, parts, spot)
+        else return @call_builtin(name, trees, children, spot)
 
       if @unchecked.has(helper.source) { return @unknown() }
-      if @uses_signatures { return @call_by_signature(name, helper, parts, spot) }
+      if @uses_signatures { return @call_by_signature(name, helper, children, spot) }
       var passed = Map<Text, Exponents>()
-      for at, parameter in helper.parameters { passed[parameter] = parts[at] }
+      for at, parameter in helper.parameters { passed[parameter] = children[at] }
       @measure(helper.tree, Spot { source: none }, passed)
     }
   }
@@ -327,18 +327,18 @@ fn Checker.call_by_signature(
   edit self,
   name: Str,
   helper: Statement,
-  parts: [Exponents],
+  children: [Exponents],
   spot: Spot,
 ) -> Exponents {
   signature = Checker { statements: @statements, uses_signatures: true }.signature(helper)
   for at, needed in signature.parameters {
     if needed == symbol("'{at}") { continue }
-    @require_at(spot.child(at), :fits_helper(name), parts[at], with_arguments(needed, parts))
+    @require_at(spot.child(at), :fits_helper(name), children[at], with_arguments(needed, children))
   }
 
   returned = @unknown()
   if signature.result is some(result) {
-    @require_at(spot, :returned_by_helper(name), returned, with_arguments(result, parts))
+    @require_at(spot, :returned_by_helper(name), returned, with_arguments(result, children))
   }
 
   returned
@@ -358,32 +358,32 @@ fn Checker.call_builtin(
   edit self,
   name: Str,
   trees: [Expression],
-  parts: [Exponents],
+  children: [Exponents],
   spot: Spot,
 ) -> Exponents {
   matching = Rule.matches_other_arguments(name)
   pure = Rule.pure_argument(name)
-  if list_functions.has(name) { return @common(parts, 0, spot, matching) }
+  if list_functions.has(name) { return @common(children, 0, spot, matching) }
   if pure_functions.has(name) {
-    for at, part in parts { @require_at(spot.child(at), pure, part, Map()) }
+    for at, child in children { @require_at(spot.child(at), pure, child, Map()) }
     return Map()
   }
 
   match name {
-    "abs" | "floor" | "ceil" => parts[0]
-    "sqrt" => times_power(Map(), parts[0], inverse(2))
-    "cbrt" => times_power(Map(), parts[0], inverse(3))
-    "pow" => @raise(parts, trees[1], spot)
-    "mod" => @common(parts, 0, spot, matching)
-    "if" => @common(parts, 1, spot, matching)
+    "abs" | "floor" | "ceil" => children[0]
+    "sqrt" => times_power(Map(), children[0], inverse(2))
+    "cbrt" => times_power(Map(), children[0], inverse(3))
+    "pow" => @raise(children, trees[1], spot)
+    "mod" => @common(children, 0, spot, matching)
+    "if" => @common(children, 1, spot, matching)
     "sign" | "not" | "and" | "or" => Map()
     "atan2" => {
-      _ = @common(parts, 0, spot, matching)
+      _ = @common(children, 0, spot, matching)
       Map()
     }
     "round" => {
-      if parts.get(1) is some(digits) { @require_at(spot.child(1), pure, digits, Map()) }
-      parts[0]
+      if children.get(1) is some(digits) { @require_at(spot.child(1), pure, digits, Map()) }
+      children[0]
     }
 
     // This is a helper that the test has left out.
@@ -391,17 +391,23 @@ fn Checker.call_builtin(
   }
 }
 
-fn Checker.raise(edit self, parts: [Exponents], exponent: Expression, spot: Spot) -> Exponents {
-  if constant(exponent) is some(n) { return times_power(Map(), parts[0], n) }
-  @require_at(spot.child(0), :pure_under_variable_exponent, parts[0], Map())
-  @require_at(spot.child(1), :pure_exponent, parts[1], Map())
+fn Checker.raise(edit self, children: [Exponents], exponent: Expression, spot: Spot) -> Exponents {
+  if constant(exponent) is some(n) { return times_power(Map(), children[0], n) }
+  @require_at(spot.child(0), :pure_under_variable_exponent, children[0], Map())
+  @require_at(spot.child(1), :pure_exponent, children[1], Map())
   Map()
 }
 
-// The one dimension that the parts from `first` on must have.
-fn Checker.common(edit self, parts: [Exponents], first: Size, spot: Spot, rule: Rule) -> Exponents {
-  if parts.size == first + 1 { return parts[first] }
+// The one dimension that the children from `first` on must have.
+fn Checker.common(
+  edit self,
+  children: [Exponents],
+  first: Size,
+  spot: Spot,
+  rule: Rule,
+) -> Exponents {
+  if children.size == first + 1 { return children[first] }
   shared = @unknown()
-  for at in first..parts.size { @require_at(spot.child(at), rule, parts[at], shared) }
+  for at in first..children.size { @require_at(spot.child(at), rule, children[at], shared) }
   shared
 }

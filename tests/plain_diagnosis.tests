@@ -68,16 +68,16 @@ fn paths_inside(tree: Expression) -> List<List<Size>> {
   paths
 }
 
-pub fn with_children(tree: Expression, parts: [Expression]) -> Expression {
+pub fn with_children(tree: Expression, children: [Expression]) -> Expression {
   match tree {
     :number(_) | :quantity(_, _) | :variable(_) => tree
-    :sum(_) => :sum(parts)
-    :negate(_) => :negate(parts[0])
-    :product(_) => :product(parts)
-    :reciprocal(_) => :reciprocal(parts[0])
-    :power(_, _) => :power(parts[0], parts[1])
-    :compare(relation, _, _) => :compare(relation, parts[0], parts[1])
-    :call(name, _) => :call(name, parts)
+    :sum(_) => :sum(children)
+    :negate(_) => :negate(children[0])
+    :product(_) => :product(children)
+    :reciprocal(_) => :reciprocal(children[0])
+    :power(_, _) => :power(children[0], children[1])
+    :compare(relation, _, _) => :compare(relation, children[0], children[1])
+    :call(name, _) => :call(name, children)
   }
 }
 

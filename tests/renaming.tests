@@ -18,11 +18,11 @@ pub fn shuffled_names(edit rng: Rng) -> Map<Text, Text> {
 fn new_name(name: Str, names: Map<Text, Text>) -> Text { names.get(name) else name }
 
 pub fn renamed_tree(tree: Expression, names: Map<Text, Text>) -> Expression {
-  parts = List.filled_by(tree.child_count(), at => renamed_tree(tree.child(at), names))
+  children = List.filled_by(tree.child_count(), at => renamed_tree(tree.child(at), names))
   match tree {
     :variable(name) => :variable(new_name(name, names))
-    :call(name, _) => :call(new_name(name, names), parts)
-    else => with_children(tree, parts)
+    :call(name, _) => :call(new_name(name, names), children)
+    else => with_children(tree, children)
   }
 }
 

@@ -75,7 +75,7 @@ test "every function takes just its own numbers of arguments" {
   }
 }
 
-// The other parts are 0, which fits anything, so that the model has just the one mistake.
+// The other operands are 0, which fits anything, so that the model has just the one mistake.
 fn expect_mistake_found(formula: Str) {
   report = report_of([formula.replace("?", "(1 [length] < 1 [time])")])
   expect report.conflicts.map(conflict => conflict.places.map(place => "{place.expression}"))

@@ -48,29 +48,29 @@ fn random_tree(edit rng: Rng, depth: Int, scope: Scope) -> Expression {
   if depth == 0 or rng.below(4) == 0 { return random_leaf(edit rng, scope) }
   left = random_tree(edit rng, depth - 1, scope)
   right = random_tree(edit rng, depth - 1, scope)
-  parts: List<Expression> = [left, right, random_leaf(edit rng, scope)]
+  children: List<Expression> = [left, right, random_leaf(edit rng, scope)]
   match rng.below(24) {
     0 => :sum([left, right])
-    1 => :sum([left, :negate(right), parts[2]])
+    1 => :sum([left, :negate(right), children[2]])
     2 => :compare(random_relation(edit rng), left, right)
     3..=5 => :power(left, random_exponent(edit rng, scope))
     6 => :call("pow", [left, random_exponent(edit rng, scope)])
-    7..=13 => random_builtin_call(edit rng, parts)
+    7..=13 => random_builtin_call(edit rng, children)
     14..=18 if not scope.helper_sizes.is_empty() => {
       helper = rng.below(scope.helper_sizes.size)
-      :call("f{helper}", parts[..scope.helper_sizes[helper]])
+      :call("f{helper}", children[..scope.helper_sizes[helper]])
     }
     19 | 20 => :product([left, :reciprocal(right)])
     21 => if rng.below(2) == 0 {
-      :sum(parts[..rng.below(2)])
+      :sum(children[..rng.below(2)])
     } else {
-      :product(parts[rng.below(4)..])
+      :product(children[rng.below(4)..])
     }
     else => :product([left, right])
   }
 }
 
-fn random_builtin_call(edit rng: Rng, parts: [Expression]) -> Expression {
+fn random_builtin_call(edit rng: Rng, children: [Expression]) -> Expression {
   (name, count) = match rng.below(12) {
     0 | 1 => (pick(edit rng, pure_functions), 1)
     2 | 3 => (pick(edit rng, list_functions), 1 + rng.below(3))
@@ -82,7 +82,7 @@ fn random_builtin_call(edit rng: Rng, parts: [Expression]) -> Expression {
     else => (pick(edit rng, ["abs", "floor", "ceil", "sign", "not"]), 1)
   }
 
-  :call(name, parts[..count])
+  :call(name, children[..count])
 }
 
 fn declaration(name: Str, dimension: Dimension) -> Statement {
