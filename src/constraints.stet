@@ -8,6 +8,7 @@ import ./expression { Expression }
 import ./form { Form }
 import ./fraction { Fraction }
 import ./helpers { Scheme, callees_first }
+import ./inputs { gives_value }
 import ./model { Helper, Model, ModelError, Problem, Source }
 import ./vector { Vector, is_sparse }
 
@@ -120,7 +121,7 @@ fn value_formulas(model: Model) -> Set<Source> {
         == (model.gives_value_in(source) and source is :formula(done) and not _rest.has(done))
     }
 
-    if formula.gives_value() { sources.add(:formula(label)) }
+    if gives_value(formula) { sources.add(:formula(label)) }
   }
 
   sources
@@ -140,7 +141,7 @@ fn variables_to_leave_free_first(model: Model) -> List<Text> {
   var variables = Set.of(model.declarations.keys()), inputs = Set<Text>(), outputs = Set<Text>()
   for _, formula in model.formulas {
     if formula is :compare(:equal, :variable(name), _) {
-      if formula.gives_value() { inputs.add(name) } else { outputs.add(name) }
+      if gives_value(formula) { inputs.add(name) } else { outputs.add(name) }
     }
 
     formula.each_subexpression(each => if each is :variable(name) { variables.add(name) })

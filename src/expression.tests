@@ -23,20 +23,3 @@ test "every subexpression is visited, and can be found by its path" {
   expect seen == ["a = f(-a, a^n)", "a", "f(-a, a^n)", "-a", "a", "a^n", "a", "n"]
   expect tree.subexpression_at([1, 1, 1]) == :variable("n")
 }
-
-test "trees that are written the same are occurrences of one expression" {
-  a = Expression.variable("a")
-  (first, second): (Expression, Expression) = each(
-    (a, :sum([:product([a])])),
-    (:call("f", [:product([a])]), :call("f", [a])),
-    (:sum([]), :number(Fraction(0))),
-    (:number(Fraction(-2)), :negate(:number(Fraction(2)))),
-  )
-
-  tree = Expression.call("max", [first, :variable("b"), second])
-  expect [0, 1, 2].map(at => tree.occurrence_at([Size(at)])) == [some(1), none, some(2)]
-}
-
-test "a sum of one term is the same occurrence as that term" {
-  expect Expression.sum([:variable("a")]).occurrence_at([0]) is none
-}

@@ -5,6 +5,7 @@ import ./constant { NumberError }
 import ./dimension { Dimension }
 import ./expression { Expression }
 import ./fraction { Fraction }
+import ./inputs { gives_value }
 import ./parser { parse_body, parse_dimension, parse_expression }
 
 // One statement of a model: a declaration by its variable, a formula by its label, or a helper by
@@ -144,7 +145,7 @@ internal fn Model.tree(self, source: Source) -> Expression {
 
 // Whether the statement is a formula that just gives an input its value.
 internal spec fn Model.gives_value_in(self, source: Source) -> Bool {
-  source is :formula(label) and @formulas.get(label) is some(formula) and formula.gives_value()
+  source is :formula(label) and @formulas.get(label) is some(formula) and gives_value(formula)
 }
 
 // The model with some of its statements left out. A helper can still be called, but its body is 0,
@@ -173,11 +174,31 @@ internal fn Model.multiplied(self, source: Source, path: [Size], factor: Dimensi
   var changed = copy self
   match source {
     :declaration(_) => panic("a declaration has no parts")
-    :formula(label) => changed.formulas[label].multiply_at(path, factor)
-    :helper(name) => changed.helpers[name].body.multiply_at(path, factor)
+    :formula(label) => multiply_at(edit changed.formulas[label], path, factor)
+    :helper(name) => multiply_at(edit changed.helpers[name].body, path, factor)
   }
 
   changed
+}
+
+// Multiplies whatever is at the end of this path by a number of the given dimension.
+fn multiply_at(edit tree: Expression, path: [Size], factor: Dimension) {
+  [at, ..] = path else {
+    tree = :product([:quantity(Fraction(1), copy factor), tree])
+    return
+  }
+
+  match edit tree {
+    :number(_) | :quantity(_, _) | :variable(_) => panic("a leaf has no children")
+    :negate(inner) | :reciprocal(inner) => multiply_at(edit inner, path[1..], factor)
+    :power(left, right) | :compare(_, left, right) => if at == 0 {
+      multiply_at(edit left, path[1..], factor)
+    } else {
+      multiply_at(edit right, path[1..], factor)
+    }
+    :sum(children) | :product(children) | :call(_, children) =>
+      multiply_at(edit children[at], path[1..], factor)
+  }
 }
 
 // Replacing a statement would let the order decide which one counts. Repeating one is harmless.

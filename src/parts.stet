@@ -14,6 +14,7 @@ import ./expression { Expression }
 import ./form { Form }
 import ./fraction { Fraction }
 import ./model { Model, Source }
+import ./occurrences { occurrence_at }
 import ./vector { factor_at, unit }
 
 // The model has to have a contradiction.
@@ -40,7 +41,7 @@ pub fn parts_to_multiply(model: Model, source: Source) -> List<Part> {
     parts.push(Part {
       path: location.path,
       expression: tree.subexpression_at(location.path),
-      occurrence: tree.occurrence_at(location.path),
+      occurrence: occurrence_at(tree, location.path),
       factor,
       mismatch: now.map(has => Mismatch { has, needs: has.times(factor) }),
     })
