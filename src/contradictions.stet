@@ -57,8 +57,7 @@ pub fn isolate(dependencies: [Row], trusted: Set<Size>) -> List<Contradiction> {
 
     // This is a change of basis, so the other rows stay minimal.
     for edit other in rows {
-      own = factor_at(other.weights, best.weight.index) else continue
-      other = other.cancel(own, row, best.weight.factor)
+      other = other.cancel_equation(best.weight, row) else continue
     }
 
     found.push(Contradiction {

@@ -45,6 +45,13 @@ pub fn Row.cancel(self, own: Integer, other: Row, others: Integer) -> Row {
   Row { terms, weights }
 }
 
+// Cancels one equation from the row, by way of `other`, in which that equation has this `weight`.
+// Returns none if the row doesn't use the equation.
+pub fn Row.cancel_equation(self, weight: Entry, other: Row) -> Row? {
+  own = try factor_at(@weights, weight.index)
+  @cancel(own, other, weight.factor)
+}
+
 pub type Echelon {
   // For each unknown that isn't free, the row that ends with it.
   pub readonly pivots: Map<Size, Row>,

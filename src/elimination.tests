@@ -20,6 +20,14 @@ test "a dependency names just the equations that it needs" {
     == [Row { terms: sparse([1, 0, 0]), weights: sparse([-2, 0, 1]) }]
 }
 
+test "an equation is cancelled from a row only if the row uses it" {
+  row = Row { terms: sparse([1]), weights: sparse([2, 1, 0]) }
+  other = Row { terms: sparse([1]), weights: sparse([1, 0, 1]) }
+  expect row.cancel_equation(other.weights[0], other)
+    == Row { terms: sparse([-1]), weights: sparse([0, 1, -2]) }
+  expect row.cancel_equation(other.weights[1], other) is none
+}
+
 type Small = Int where -2 <= it <= 2
 
 test "every row is the sum that its weights say" (rows: List<[Small; 5]>) {

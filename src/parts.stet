@@ -15,7 +15,7 @@ import ./form { Form }
 import ./fraction { Fraction }
 import ./model { Model, Source }
 import ./occurrences { occurrence_at }
-import ./vector { factor_at, unit }
+import ./vector { Entry, factor_at, unit }
 
 // The model has to have a contradiction.
 pub fn parts_to_multiply(model: Model, source: Source) -> List<Part> {
@@ -32,7 +32,9 @@ pub fn parts_to_multiply(model: Model, source: Source) -> List<Part> {
 
   var parts = List<Part>()
   for at, location in locations {
-    mend = Mend { contradiction, equation: system.equations.size + at }
+    equation = system.equations.size + at
+    weight = factor_at(contradiction.weights, equation) else continue
+    mend = Mend { contradiction, weight: Entry { index: equation, factor: weight } }
     if not mend.works(echelon) { continue }
     factor = mend.dimension_of(Form.of_index(system.factor_indexes[location]), system, echelon)
       else panic("if two factors would do then any would, and 1 doesn't")
@@ -83,19 +85,15 @@ fn raises_to_constant(model: Model, expression: Expression) -> Bool {
   value is not none
 }
 
-// Leaving out one equation, by using a contradiction to cancel it from every other row.
-data Mend { contradiction: read Row, equation: Size }
+// Leaving out one equation, by using a contradiction to cancel it from every other row. The weight
+// is that equation's, in the contradiction.
+data Mend { contradiction: read Row, weight: Entry }
 
 fn Mend.works(self, echelon: Echelon) -> Bool {
-  factor_at(@contradiction.weights, @equation) is not none
-    and not echelon.dependencies.any(row => @applied_to(row).is_contradiction())
+  not echelon.dependencies.any(row => @applied_to(row).is_contradiction())
 }
 
-fn Mend.applied_to(self, row: Row) -> Row {
-  own = factor_at(row.weights, @equation) else return row
-  others = factor_at(@contradiction.weights, @equation) else panic("the mend was found to work")
-  row.cancel(own, @contradiction, others)
-}
+fn Mend.applied_to(self, row: Row) -> Row { row.cancel_equation(@weight, @contradiction) else row }
 
 // Returns none unless the form has just one dimension once the equation is left out.
 fn Mend.dimension_of(self, form: Form, system: System, echelon: Echelon) -> Dimension? {

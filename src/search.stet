@@ -7,11 +7,11 @@
 
 part stand_ins
 
-import big { Integer }
 import graph { UnionFind }
 import ./best { Best, keep_best }
 import ./elimination { Row }
-import ./vector { Vector, factor_at, unit }
+import ./omission { Omission, corrected }
+import ./vector { unit }
 
 // A statement that may be left out, with the equations that would go, and its rank if that's
 // enough.
@@ -258,13 +258,13 @@ fn Search.one_from_each(self, choices: [List<Size>]) -> Best {
 // others short.
 fn Search.without(self, links: [Link], statements: [Size]) -> List<Link> {
   (gone, equations) = (Set.of(statements), @equations_of(statements))
-  var left = List<Link>(), using = List<Link>(), spent = List<Spent>()
+  var left = List<Link>(), using = List<Link>(), omission = Omission(equations)
   for link in links {
     if link.statements.any(each => gone.has(each)) { using.push(link) } else { left.push(link) }
   }
 
   for link in using.sorted_by(link => link.row.weights.size) {
-    row = avoiding(link.row, equations, edit spent) else continue
+    row = omission.rewrite(link.row) else continue
     left.push(@link(row))
   }
 
@@ -277,37 +277,10 @@ fn Search.equations_of(self, statements: [Size]) -> Set<Size> {
   equations
 }
 
-// Whether leaving out these equations leaves no contradiction. Their own weights are enough to
-// tell.
+// Whether leaving out these equations leaves no contradiction.
 fn is_cure(links: [Link], equations: Set<Size>) -> Bool {
-  var spent = List<Spent>()
-  for link in links {
-    row = avoiding(weighing_only(link.row, equations), equations, edit spent) else continue
-    if row.is_contradiction() { return false }
-  }
-
-  true
-}
-
-fn weighing_only(row: Row, equations: Set<Size>) -> Row {
-  Row { terms: row.terms, weights: row.weights.filter(weight => equations.has(weight.index)) }
-}
-
-// A row that's given up in order to cancel one equation from the others.
-data Spent { row: Row, position: Size }
-
-// Rewrites a row so that it has none of these equations, or else spends it and returns none.
-fn avoiding(take original: Row, equations: Set<Size>, edit spent: List<Spent>) -> Row? {
-  var row = original
-  for earlier in spent {
-    own = factor_at(row.weights, earlier.position) else continue
-    others = factor_at(earlier.row.weights, earlier.position) else panic("it was spent on that")
-    row = row.cancel(own, earlier.row, others)
-  }
-
-  position = row.weights.first_where(weight => equations.has(weight.index))?.index else return row
-  spent.push(Spent { row, position })
-  none
+  var omission = Omission(equations)
+  not links.any(link => omission.skim(link.row) is some(row) and row.is_contradiction())
 }
 
 // The open statements of the contradiction that has the fewest.

@@ -1,7 +1,8 @@
 // Finds many explanations at once, from one of them.
 //
-// An explanation puts the contradictions down to an error in each of its statements. A statement's
-// *stand-ins* are those where an error would have just the same effect, as it would at any link of
+// An explanation puts the contradictions down to a discrepancy in each of its statements. A
+// statement's
+// *stand-ins* are those where one would have just the same effect, as it would at any link of
 // a chain. Effects add up, so any choice of one stand-in for each statement is an explanation too,
 // whatever else the statements have in common.
 
@@ -46,15 +47,18 @@ fn Search.require_one_of(edit self, statements: [Size]) -> Link {
 
 // Each statement is among its own stand-ins. No two share one, or a smaller explanation would do.
 fn Search.stand_ins(self, one: [Size], group: [Link], open: Set<Size>) -> List<List<Size>> {
-  var errors = errors_in(@equations_of(one), group), choices = List<List<Size>>()
+  left_out = @equations_of(one)
+  var omission = Omission(left_out)
+  for link in group { _ = omission.skim(link.row) }
+  var discrepancies = omission.discrepancies(), choices = List<List<Size>>()
   for statement in one {
     equations = @candidates[statement].equations
-    own = errors.filter(error => equations.has(error.position))
-    errors.retain(error => not equations.has(error.position))
+    own = discrepancies.filter(each => equations.has(each.weight.index))
+    discrepancies.retain(each => not equations.has(each.weight.index))
 
     // These are the dependencies of a model that's wrong in just this one statement.
     alone = group.map(link => Frozen.of(Dependency {
-      row: shifted(Row { terms: [], weights: link.row.weights }, own),
+      row: corrected(Row { terms: [], weights: link.row.weights }, own),
       statements: link.statements,
     }))
 
@@ -62,35 +66,4 @@ fn Search.stand_ins(self, one: [Size], group: [Link], open: Set<Size>) -> List<L
   }
 
   choices
-}
-
-// An equation is out by `amount / weight`, which is a dimension.
-data Error { position: Size, amount: Vector, weight: Integer }
-
-// Errors in some of an explanation's equations, which account for every contradiction.
-fn errors_in(equations: Set<Size>, links: [Link]) -> List<Error> {
-  var spent = List<Spent>(), errors = List<Error>()
-  for link in links {
-    _ = avoiding(weighing_only(link.row, equations), equations, edit spent)
-  }
-
-  // A row has none of the equations that earlier ones were spent on, so the last is solved first.
-  for _, each in reverse spent {
-    row = shifted(each.row, errors)
-    weight = factor_at(row.weights, each.position) else panic("it was spent on that")
-    errors.push(Error { position: each.position, amount: row.terms, weight })
-  }
-
-  errors
-}
-
-// The row as it would be if each of these errors were taken off its equation.
-fn shifted(take original: Row, errors: [Error]) -> Row {
-  var row = original
-  for error in errors {
-    own = factor_at(row.weights, error.position) else continue
-    row = row.cancel(own, Row { terms: error.amount, weights: [] }, error.weight)
-  }
-
-  row
 }
