@@ -15,7 +15,7 @@ pub data Blame { contradictions: List<Contradiction>, set_aside: List<Source> }
 // `whole` is the echelon of all the system's equations.
 pub fn assign_blame(system: System, whole: Echelon) -> Blame {
   positions = List<Size>.filled_by(system.origins.size, position => position)
-  declarations = positions.filter(position => system.origins[position].source is :declaration(_))
+  declarations = positions.filter(position => system.source_of(position) is :declaration(_))
   var findings = Findings(whole.dependencies, Set.of(declarations))
 
   // Leaving out or trusting some equations brings no others into dispute. So helpers need judging
@@ -25,7 +25,7 @@ pub fn assign_blame(system: System, whole: Echelon) -> Blame {
     findings = judge_helpers(system, declarations + involved)
   }
 
-  var sources = Set.of(findings.disputed.map(position => system.origins[position].source))
+  var sources = Set.of(findings.disputed.map(position => system.source_of(position)))
   for (caller, helper) in system.calls {
     if sources.has(:helper(helper)) { sources.add(caller) }
   }
@@ -72,7 +72,7 @@ fn judge_helpers(system: System, positions: [Size]) -> Findings {
 // Leaves the calls of the `waiting` helpers unchecked, and takes the other helpers as true.
 fn examine(system: System, positions: [Size], waiting: Set<Text>) -> Findings {
   checked = positions.filter(position => not system.origins[position].is_call_of(waiting))
-  trusted = Set.of(checked.filter(position => match system.origins[position].source {
+  trusted = Set.of(checked.filter(position => match system.source_of(position) {
     :declaration(_) => true
     :helper(name) => not waiting.has(name)
     :formula(_) => false
@@ -88,7 +88,7 @@ fn examine(system: System, positions: [Size], waiting: Set<Text>) -> Findings {
 fn helpers_at(system: System, positions: [Size]) -> Set<Text> {
   var helpers = Set<Text>()
   for position in positions {
-    if system.origins[position].source is :helper(name) { helpers.add(name) }
+    if system.source_of(position) is :helper(name) { helpers.add(name) }
   }
 
   helpers

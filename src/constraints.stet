@@ -9,7 +9,7 @@ import ./form { Form }
 import ./fraction { Fraction }
 import ./helpers { Scheme, callees_first }
 import ./inputs { gives_value }
-import ./model { Helper, Model, ModelError, Problem, Source }
+import ./model { Helper, Location, Model, ModelError, Problem, Source }
 import ./vector { Vector, is_sparse }
 
 // What's required of the expression at a place.
@@ -24,12 +24,17 @@ pub type Rule =
   | fits_helper(Text)
   | returned_by_helper(Text)
 
-// Where an equation came from. The path leads from the top of the statement's tree.
-pub data Origin { source: Source, path: List<Size>, rule: Rule }
+// The helper whose scheme a call is held to, if that's what the rule does.
+internal fn Rule.called_helper(self) -> Str? {
+  if self is :fits_helper(name) | :returned_by_helper(name) { name } else { none }
+}
+
+// Where an equation came from.
+pub data Origin { location: Location, rule: Rule }
 
 // Whether the equation holds a call of one of these helpers to its scheme.
 pub fn Origin.is_call_of(self, helpers: Set<Text>) -> Bool {
-  @rule is :fits_helper(name) | :returned_by_helper(name) and helpers.has(name)
+  @rule.called_helper() is some(name) and helpers.has(name)
 }
 
 // The equations' indexes are the bases, then the variables, then unknowns for subexpressions.
@@ -65,7 +70,7 @@ pub type System {
   next_index: Size,
 }
   claim @origins.size == @equations.size and every equation in @equations { is_sparse(equation) }
-  claim every origin in @origins { not @value_formulas.has(origin.source) }
+  claim every origin in @origins { not @value_formulas.has(origin.location.source) }
 
   // The bases are in order of name, and no two variables share one.
   claim @base_count <= @names.size
@@ -74,11 +79,14 @@ pub type System {
     })
     and @names[@base_count..].all_distinct(name => name)
 
+// The statement that an equation came from.
+pub fn System.source_of(self, position: Size) -> Source { @origins[position].location.source }
+
 // The expression at each `scaled` location is multiplied by an unknown of its own.
 pub fn System.of_model(model: Model, scaled: [Location] = []) -> System fails ModelError {
   // An input's value says nothing about any dimension.
   claim if succeeds {
-    every origin in result.origins { not model.gives_value_in(origin.source) }
+    every origin in result.origins { not model.gives_value_in(origin.location.source) }
   }
 
   variables = variables_to_leave_free_first(model)
@@ -181,13 +189,8 @@ fn System.add_helper(edit self, name: Str, helper: Helper) {
   }
 }
 
-// Where an expression is in a model. The path leads from the top of the statement's tree.
-pub data Location { source: Source, path: List<Size> = [] }
-
-pub fn Location.child(self, at: Size) -> Location { Location { ..self, path: @path + [at] } }
-
-fn Location.error(self, take problem: Problem) -> ModelError {
-  ModelError { source: @source, problem }
+fn error_at(location: Location, take problem: Problem) -> ModelError {
+  ModelError { source: location.source, problem }
 }
 
 // Returns the expression's dimension, and adds the equations that it needs in order to have one.
@@ -217,8 +220,11 @@ fn System.walk(edit self, expression: Expression, location: Location) -> Form fa
     }
     :call(name, _) if @schemes.has(name) => @walk_helper_call(name, expression, location)
     :call(name, arguments) => {
-      function = builtin(name) else fail location.error(:unknown_function(name))
-      if not function.accepts(arguments.size) { fail location.error(:wrong_argument_count(name)) }
+      function = builtin(name) else fail error_at(location, :unknown_function(name))
+      if not function.accepts(arguments.size) {
+        fail error_at(location, :wrong_argument_count(name))
+      }
+
       @walk_builtin(name, function.behavior, expression, location)
     }
   }
@@ -264,7 +270,7 @@ fn System.walk_matching(
 }
 
 fn System.walk_power(edit self, power: Expression, location: Location) -> Form {
-  constant = constant_value(power.child(1)) catch e { fail location.error(:bad_exponent(e)) }
+  constant = constant_value(power.child(1)) catch e { fail error_at(location, :bad_exponent(e)) }
   if constant is some(exponent) { return @walk_child(power, 0, location).pow(exponent) }
   @walk_as(Form.pure(), power, 0, location, :pure_under_variable_exponent)
   @walk_as(Form.pure(), power, 1, location, :pure_exponent)
@@ -314,7 +320,7 @@ fn System.walk_builtin(
 fn System.walk_helper_call(edit self, name: Str, call: Expression, location: Location) -> Form {
   scheme = @schemes[name]
   if call.child_count() != scheme.parameters.size {
-    fail location.error(:wrong_argument_count(name))
+    fail error_at(location, :wrong_argument_count(name))
   }
 
   @calls.push((location.source, name))
@@ -339,7 +345,7 @@ fn System.walk_helper_call(edit self, name: Str, call: Expression, location: Loc
 fn System.equate(edit self, left: Form, right: Form, location: Location, rule: Rule) {
   if @value_formulas.has(location.source) { return }
   @equations.push(left.equation_with(right))
-  @origins.push(Origin { source: location.source, path: location.path, rule })
+  @origins.push(Origin { location, rule })
 }
 
 fn System.fresh_unknown(edit self) -> Form {
@@ -354,7 +360,7 @@ fn System.variable_form(self, name: Str) -> Form {
 fn System.dimension_form(self, dimension: Dimension, location: Location) -> Form {
   var form = Form.pure()
   for power in dimension.powers {
-    index = @base_indexes.get(power.name) else fail location.error(:unknown_base(power.name))
+    index = @base_indexes.get(power.name) else fail error_at(location, :unknown_base(power.name))
     form = form.times(Form.of_index(index).pow(power.exponent))
   }
 

@@ -10,7 +10,7 @@ fn system_of(formula: Str) -> System {
 test "each term of a sum gives one equation, which knows its place" {
   system = system_of("y = x^(1/2) - 3 [length]")
   expect system.equations == [sparse([0, 1, 0, -2]), sparse([1, 0, 0, -1]), sparse([0, 0, 1, -1])]
-  expect system.origins.map(origin => origin.path) == [[1, 0], [1, 1], []]
+  expect system.origins.map(origin => origin.location.path) == [[1, 0], [1, 1], []]
 }
 
 test "a logarithm needs a pure argument" {

@@ -97,7 +97,7 @@ fn Reach.new(system: System, open: Map<Source, Ranking>) -> Reach {
   var bodies = Map.of(system.schemes.keys(), name => (name, List<Set<Size>>()))
   for position, origin in system.origins {
     var helpers = Set<Size>()
-    if origin.rule is :fits_helper(name) | :returned_by_helper(name) {
+    if origin.rule.called_helper() is some(name) {
       for ground in grounds_of(origin, system.schemes[name]) {
         helpers.add_all(bodies[name][ground])
       }
@@ -107,8 +107,9 @@ fn Reach.new(system: System, open: Map<Source, Ranking>) -> Reach {
     }
 
     for helper in helpers { reach.candidates[helper].equations.add(position) }
-    if open.get(origin.source) is some(own) { reach.candidates[own.number].equations.add(position) }
-    if origin.source is :helper(name) { bodies[name].push(helpers) }
+    source = origin.location.source
+    if open.get(source) is some(own) { reach.candidates[own.number].equations.add(position) }
+    if source is :helper(name) { bodies[name].push(helpers) }
   }
 
   reach
@@ -116,6 +117,6 @@ fn Reach.new(system: System, open: Map<Source, Ranking>) -> Reach {
 
 // The equations of a helper's body that an equation of a call was drawn from.
 fn grounds_of(origin: Origin, scheme: Scheme) -> [Size] {
-  argument = if origin.rule is :fits_helper(_) { origin.path.last() } else { none }
+  argument = if origin.rule is :fits_helper(_) { origin.location.path.last() } else { none }
   scheme.grounds[argument else scheme.parameters.size]
 }

@@ -44,7 +44,7 @@ pub spec fn waits_only_for(verdict: Verdict, names: [Text]) -> Bool {
 // Whether the values satisfy every statement that isn't set aside.
 pub spec fn allows(system: System, set_aside: [Source], values: Values) -> Bool {
   every at, origin in system.origins {
-    set_aside.has(origin.source) or total(system.equations[at], values) == 0
+    set_aside.has(origin.location.source) or total(system.equations[at], values) == 0
   }
 }
 
@@ -180,5 +180,7 @@ pub spec fn hold_at(system: System, places: [Place], values: Values) -> Bool {
 }
 
 pub spec fn is_at(place: Place, origin: Origin) -> Bool {
-  place.source == origin.source and place.path == origin.path and place.rule == origin.rule
+  place.source == origin.location.source
+    and place.path == origin.location.path
+    and place.rule == origin.rule
 }

@@ -9,7 +9,6 @@ import ./certificate { Solution, unbalanced_base }
 import ./constraints { Origin, System }
 import ./contradictions { Contradiction }
 import ./elimination { Echelon, eliminate }
-import ./expression { Expression }
 import ./form { Form }
 import ./guarantees { are_contradictory, is_at, is_right, is_solvable, lists_no_value }
 import ./helpers { Scheme }
@@ -83,9 +82,9 @@ fn eliminate_without(system: System, set_aside: [Source]) -> Echelon {
 
   ignored = Set.of(set_aside)
   positions = List<Size>.filled_by(system.equations.size, position => position)
-  chosen = positions.filter(position => not ignored.has(system.origins[position].source))
+  chosen = positions.filter(position => not ignored.has(system.source_of(position)))
   prove every at, origin in system.origins {
-    positions[at] == at and (set_aside.has(origin.source) or chosen.has(at))
+    positions[at] == at and (set_aside.has(origin.location.source) or chosen.has(at))
   }
 
   ordered = nearest_first(system.equations, chosen, system.base_count)
@@ -153,13 +152,13 @@ fn conflict(model: Model, system: System, contradiction: Contradiction) -> Confl
 
 // A conflict lists its formulas last, in order of label.
 fn listing_key(origin: Origin) -> (Bool, Str) {
-  if origin.source is :formula(label) { (true, label[..]) } else { (false, "") }
+  if origin.location.source is :formula(label) { (true, label[..]) } else { (false, "") }
 }
 
 fn helpers_behind(system: System, places: [Place]) -> List<Text> {
   var helpers = Set<Text>()
   for each in places {
-    if each.rule is :fits_helper(name) | :returned_by_helper(name) { helpers.add(name) }
+    if each.rule.called_helper() is some(name) { helpers.add(name) }
   }
 
   for _, (caller, callee) in reverse system.calls {
@@ -172,11 +171,11 @@ fn helpers_behind(system: System, places: [Place]) -> List<Text> {
 fn place(model: Model, origin: Origin, is_suspect: Bool) -> Place {
   claim is_at(result, origin)
 
-  expression: Expression = match origin.source {
-    :declaration(variable) => :variable(variable)
-    :formula(label) => model.formulas[label].subexpression_at(origin.path)
-    :helper(name) => model.helpers[name].body.subexpression_at(origin.path)
+  Place {
+    source: origin.location.source,
+    path: origin.location.path,
+    expression: model.expression_at(origin.location),
+    rule: origin.rule,
+    is_suspect,
   }
-
-  Place { source: origin.source, path: origin.path, expression, rule: origin.rule, is_suspect }
 }

@@ -22,6 +22,11 @@ pub Source is Shown {
   }
 }
 
+// Where an expression is in a model. The path leads from the top of the statement's tree.
+pub data Location { source: Source, path: List<Size> = [] }
+
+pub fn Location.child(self, at: Size) -> Location { Location { ..self, path: @path + [at] } }
+
 // A statement that has no meaning. One whose dimensions don't fit is a Conflict instead.
 pub data ModelError { source: Source, problem: Problem }
 
@@ -134,12 +139,13 @@ internal fn Model.sources(self) -> List<Source> {
   sources.sorted_by(source => "{source}")
 }
 
-// A formula's tree or a helper's body. A declaration's is just its variable.
-internal fn Model.tree(self, source: Source) -> Expression {
-  match source {
+// A helper's tree is its body, and a declaration's is just its variable. Only the expression is
+// copied, and not the whole tree.
+internal fn Model.expression_at(self, location: Location) -> Expression {
+  match location.source {
     :declaration(variable) => :variable(variable)
-    :formula(label) => @formulas[label]
-    :helper(name) => @helpers[name].body
+    :formula(label) => @formulas[label].subexpression_at(location.path)
+    :helper(name) => @helpers[name].body.subexpression_at(location.path)
   }
 }
 

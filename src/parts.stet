@@ -6,20 +6,20 @@
 
 import ./builtins { builtin }
 import ./constant { constant_value }
-import ./constraints { Location, System }
+import ./constraints { System }
 import ./advice { Mismatch, Part }
 import ./dimension { Dimension, Power }
 import ./elimination { Echelon, Row, eliminate_all }
 import ./expression { Expression }
 import ./form { Form }
 import ./fraction { Fraction }
-import ./model { Model, Source }
+import ./model { Location, Model, Source }
 import ./occurrences { occurrence_at }
 import ./vector { Entry, factor_at, unit }
 
 // The model has to have a contradiction.
 pub fn parts_to_multiply(model: Model, source: Source) -> List<Part> {
-  tree = model.tree(source)
+  tree = model.expression_at(Location { source })
   var locations = List<Location>()
   if source is :helper(_) { locations.push(Location { source }) }
   add_parts(edit locations, model, tree, Location { source })

@@ -24,7 +24,8 @@ pub fn variable_indexes(system: System) -> List<Size> {
 pub spec fn avoids(system: System, echelon: Echelon, set_aside: [Source]) -> Bool {
   every _, row in echelon.pivots {
     every weight in row.weights {
-      weight.index < system.origins.size and not set_aside.has(system.origins[weight.index].source)
+      weight.index < system.origins.size
+        and not set_aside.has(system.origins[weight.index].location.source)
     }
   }
 }
