@@ -6,7 +6,7 @@
 
 import ./builtins { builtin }
 import ./constant { constant_value }
-import ./constraints { System }
+import ./constraints { System, scaled_system }
 import ./advice { Mismatch, Part }
 import ./dimension { Dimension, Power }
 import ./elimination { Echelon, Row, eliminate_all }
@@ -24,8 +24,8 @@ pub fn parts_to_multiply(model: Model, source: Source) -> List<Part> {
   if source is :helper(_) { locations.push(Location { source }) }
   add_parts(edit locations, model, tree, Location { source })
 
-  system = System.of_model(model, scaled: locations)
-  equations = system.equations + locations.map(location => unit(system.factor_indexes[location]))
+  (system, scaling) = scaled_system(model, locations)
+  equations = system.equations + locations.map(location => unit(scaling.factor_indexes[location]))
   echelon = eliminate_all(equations, system.base_count)
   contradiction = echelon.dependencies.first_where(row => row.is_contradiction())
     else panic("an explanation needs each of its statements")
@@ -36,10 +36,10 @@ pub fn parts_to_multiply(model: Model, source: Source) -> List<Part> {
     weight = factor_at(contradiction.weights, equation) else continue
     mend = Mend { contradiction, weight: Entry { index: equation, factor: weight } }
     if not mend.works(echelon) { continue }
-    factor = mend.dimension_of(Form.of_index(system.factor_indexes[location]), system, echelon)
+    factor = mend.dimension_of(Form.of_index(scaling.factor_indexes[location]), system, echelon)
       else panic("if two factors would do then any would, and 1 doesn't")
 
-    now = mend.dimension_of(system.unscaled_forms[location], system, echelon)
+    now = mend.dimension_of(scaling.unscaled_forms[location], system, echelon)
     parts.push(Part {
       path: location.path,
       expression: tree.subexpression_at(location.path),
@@ -97,8 +97,9 @@ fn Mend.applied_to(self, row: Row) -> Row { row.cancel_equation(@weight, @contra
 
 // Returns none unless the form has just one dimension once the equation is left out.
 fn Mend.dimension_of(self, form: Form, system: System, echelon: Echelon) -> Dimension? {
-  // The form is weighed like one more equation, to tell how many times over the row has it.
-  own = system.equations.size + system.factor_indexes.size
+  // The form is weighed like one more equation, to tell how many times over the row has it. Its
+  // position is clear of the real ones.
+  own = Size.largest()
   row = @applied_to(echelon.reduce(Row { terms: form.terms, weights: unit(own) }))
   if row.terms.any(entry => entry.index >= system.base_count) { return none }
   times = factor_at(row.weights, own) else panic("no other row has the form's weight")
