@@ -11,7 +11,8 @@ import ./constraints { Origin, System }
 import ./elimination { eliminate_all }
 import ./helpers { Scheme }
 import ./model { Model, Source }
-import ./search { Candidate, best_explanations }
+import ./puzzle { Candidate }
+import ./search { best_explanations }
 
 // The statements are numbered as in `model.sources()`, and `set_aside` is from the model's report.
 // Returns none if more than `most` statements would have to go.

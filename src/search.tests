@@ -46,20 +46,25 @@ test "the search finds what trying every set of statements does" (seed: u64) {
   expect_same_as_every_set(equations, candidates)
 }
 
-// A few chains, each from one dimension to another. A link may also have a factor that the chains
-// share, or a second equation that pins one down, and two chains may be tied together.
+// A few chains, each from one dimension to another. A formula may also have a factor that the
+// chains share, or a second equation that pins one down, and two chains may be tied together.
 test "the search finds every explanation of chains that have something in common" (seed: u64) {
   var rng = random.new(seed), equations = List<Vector>(), candidates = Map<Size, Candidate>()
   (chain_count, length): (Size, Size) = each((2, 4), (3, 3), (4, 2))
 
-  // The bases come first, then two shared factors, and then what each link gives.
+  // The bases come first, then two shared factors, and then what each formula gives.
   width = 4 + chain_count * length
   for statement in 0..chain_count * length {
-    var link = List.filled(width, 0), other = List.filled(width, 0)
-    if statement % length > 0 { link[4 + statement - 1] = -1 }
-    if statement % length < length - 1 { link[4 + statement] = 1 } else { link[rng.below(2)] = 1 }
+    var formula = List.filled(width, 0), other = List.filled(width, 0)
+    if statement % length > 0 { formula[4 + statement - 1] = -1 }
+    if statement % length < length - 1 {
+      formula[4 + statement] = 1
+    } else {
+      formula[rng.below(2)] = 1
+    }
+
     shared = 2 + rng.below(2)
-    link[shared] = [1, 1, 0, -2][rng.below(4)]
+    formula[shared] = [1, 1, 0, -2][rng.below(4)]
     match rng.below(8) {
       0..=3 => other[shared] = 1
       4 => for sign in [1, -1] { other[4 + rng.below(width - 4)] += sign }
@@ -71,7 +76,7 @@ test "the search finds every explanation of chains that have something in common
       alone: Best.just(statement, statement < 2, statement >= 2 and rng.below(6) == 0),
     }
 
-    equations.append([sparse(link), sparse(other)])
+    equations.append([sparse(formula), sparse(other)])
   }
 
   expect_same_as_every_set(equations, candidates)
