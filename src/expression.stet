@@ -29,6 +29,10 @@ pub type Expression =
   | compare(Relation, Expression, Expression)
   | call(Text, List<Expression>)
 
+pub Expression is Shown {
+  fn text(self) -> Text { @written() }
+}
+
 // How many expressions are directly inside this one.
 pub fn Expression.child_count(self) -> Size {
   match self {

@@ -2,22 +2,20 @@
 
 part of expression
 
-pub Expression is Shown {
-  fn text(self) -> Text {
-    match self {
-      :number(value) => number_text(value)
-      :quantity(value, dimension) => "{number_text(value)} [{dimension}]"
-      :variable(name) => name
-      :sum(terms) => terms_text(terms)
-      :negate(inner) => "-{inner.text_at(:sign)}"
-      :product(factors) => factors_text(factors)
-      :reciprocal(inner) => "1 / {inner.text_at(:sign)}"
-      :power(base, exponent) => "{base.text_at(:atom)}^{exponent.text_at(:sign)}"
-      :compare(relation, left, right) => {
-        "{left.text_at(:sum)} {relation.symbol} {right.text_at(:sum)}"
-      }
-      :call(name, arguments) => "{name}({arguments.map(argument => "{argument}").join(", ")})"
+fn Expression.written(self) -> Text {
+  match self {
+    :number(value) => number_text(value)
+    :quantity(value, dimension) => "{number_text(value)} [{dimension}]"
+    :variable(name) => name
+    :sum(terms) => terms_text(terms)
+    :negate(inner) => "-{inner.text_at(:sign)}"
+    :product(factors) => factors_text(factors)
+    :reciprocal(inner) => "1 / {inner.text_at(:sign)}"
+    :power(base, exponent) => "{base.text_at(:atom)}^{exponent.text_at(:sign)}"
+    :compare(relation, left, right) => {
+      "{left.text_at(:sum)} {relation.symbol} {right.text_at(:sum)}"
     }
+    :call(name, arguments) => "{name}({arguments.map(argument => "{argument}").join(", ")})"
   }
 }
 
