@@ -40,7 +40,6 @@ pub fn infer(model: Model) -> Report fails ModelError {
 
   // That check is why the statements that are left can all hold.
   prove is_solvable(system, set_aside, [])
-  prove avoids(system, echelon, set_aside)
   echelon.solve_below(system.names.size)
   prove avoids(system, echelon, set_aside)
   solutions = solve_variables(system, echelon)
