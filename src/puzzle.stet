@@ -130,7 +130,10 @@ pub fn Puzzle.cures(self) -> List<Size> { @statements_to_try().filter(each => @i
 // Whether leaving out this statement leaves no contradiction.
 pub fn Puzzle.is_cure(self, statement: Size) -> Bool {
   var omission = Omission(@candidates.by_number[statement].equations)
-  not @dependencies.any(each => omission.skim(each.row) is some(row) and row.is_contradiction())
+  not @dependencies.any(each => {
+    if not each.statements.has(statement) { return each.row.is_contradiction() }
+    omission.skim(each.row) is some(row) and row.is_contradiction()
+  })
 }
 
 // The statement's rank, as an explanation by itself.
