@@ -8,8 +8,8 @@ import ./plain {
 }
 import ./renaming { renamed, renamed_source, shuffled_names }
 import ./samples {
-  binding_statements, calls_broken_helper, model_from, random_dimension, random_statements,
-  random_statements_where, statements_of_each_kind, variables,
+  binding_statements, calls_broken_helper, each_seed, model_from, random_dimension,
+  random_statements, random_statements_where, statements_of_each_kind, variables,
 }
 
 test "there's a conflict exactly when the model has no solution" (seed: u64) {
@@ -113,7 +113,8 @@ fn after_deleting(statements: [Statement], mask: Int, set_aside: [Source]) -> Li
   kept
 }
 
-test "a known dimension holds whichever formulas turn out to be the wrong ones" (seed: u64) {
+test "a known dimension holds whichever formulas turn out to be the wrong ones" (batch: u64) {
+  seed = each_seed(batch, at_least: 2200)
   statements = statements_of_each_kind(seed)
   report = infer(model_from(statements))
   var repairs = List<Int>()

@@ -8,7 +8,7 @@ import ./plain_diagnosis {
 }
 import ./renaming { renamed, renamed_source, renamed_tree, shuffled_names }
 import ./samples {
-  crowded_statements, layered_statements, model_from, statements_of_each_kind, variables,
+  crowded_statements, each_seed, layered_statements, model_from, statements_of_each_kind, variables,
 }
 
 test "the best explanations and likely dimensions are those of trying every set" (seed: u64) {
@@ -44,7 +44,8 @@ test "a helper that others call is in just the explanations that it should be" (
   expect Set.of(diagnosis.involved) == Set.of(best.flat_map(each => each))
 }
 
-test "a likely dimension holds whichever best explanation is the right one" (seed: u64) {
+test "a likely dimension holds whichever best explanation is the right one" (batch: u64) {
+  seed = each_seed(batch, at_least: 800)
   statements = statements_of_each_kind(seed)
   model = model_from(statements)
   likely = diagnose(model).likely
@@ -54,7 +55,8 @@ test "a likely dimension holds whichever best explanation is the right one" (see
   }
 }
 
-test "the changes are those of trying every part" (seed: u64) {
+test "the changes are those of trying every part" (batch: u64) {
+  seed = each_seed(batch, at_least: 1000)
   statements = statements_of_each_kind(seed)
   for explanation in diagnose(model_from(statements)).explanations {
     for change in explanation.changes {
@@ -80,7 +82,8 @@ test "the changes are those of trying every part" (seed: u64) {
   }
 }
 
-test "a printed change names just one place, which is where it works" (seed: u64) {
+test "a printed change names just one place, which is where it works" (batch: u64) {
+  seed = each_seed(batch, at_least: 1600)
   statements = statements_of_each_kind(seed)
   for change in diagnose(model_from(statements)).explanations.flat_map(each => each.changes) {
     :multiply(parts) = change.remedy else continue
@@ -99,7 +102,8 @@ test "a printed change names just one place, which is where it works" (seed: u64
   }
 }
 
-test "the order of the statements changes nothing in a diagnosis" (seed: u64) {
+test "the order of the statements changes nothing in a diagnosis" (batch: u64) {
+  seed = each_seed(batch, at_least: 1000)
   var statements = statements_of_each_kind(seed), rng = random.new(seed +% 1)
   diagnosis = diagnose(model_from(statements))
   rng.shuffle(edit statements)
@@ -119,7 +123,8 @@ fn renamed_change(change: Change, names: Map<Text, Text>) -> Change {
   }
 }
 
-test "names and labels change only the order of a diagnosis" (seed: u64) {
+test "names and labels change only the order of a diagnosis" (batch: u64) {
+  seed = each_seed(batch, at_least: 1000)
   statements = statements_of_each_kind(seed)
   var rng = random.new(seed +% 1), names = shuffled_names(edit rng)
   labels = statements.filter_map(each => if each.source is :formula(label) { label } else { none })

@@ -3,7 +3,7 @@
 import dimensions { Report, Source, diagnose, infer }
 import random
 import ./plain { Statement, input_of }
-import ./samples { Kind, model_from, random_value, value_statements, variables }
+import ./samples { Kind, each_seed, model_from, random_value, value_statements, variables }
 
 fn without_inputs(kind: Kind, seed: u64) -> List<Statement> {
   kind.statements(seed).filter(statement => input_of(statement) is none)
@@ -23,7 +23,8 @@ test "values cause no conflict, give no dimension, and are never blamed" (seed: 
   for value in values { expect not blamed(after).has(value.source) }
 }
 
-test "values change nothing in a diagnosis" (seed: u64) {
+test "values change nothing in a diagnosis" (batch: u64) {
+  seed = each_seed(batch, at_least: 1200)
   statements = without_inputs(each(Kind.all), seed)
   expect diagnose(model_from(statements + value_statements(seed)))
     == diagnose(model_from(statements))

@@ -264,6 +264,17 @@ pub fn Kind.statements(self, seed: u64) -> List<Statement> {
   }
 }
 
+// Stet gives a test fewer inputs the slower it is, so one slow kind of model would take runs from
+// all the others. But a thorough test gets at least this many.
+const fewest_batches = 200
+
+// Makes a batch of seeds from a test's input, and runs the test on each of them. The batches are
+// large enough for a thorough test to try `at_least` seeds, however slow it is.
+pub fn each_seed(batch: u64, at_least: Size) -> u64 {
+  var rng = random.stream(batch, each(0..at_least.ceil_div(fewest_batches)))
+  rng.next()
+}
+
 // A test that calls this is run on a model of each kind, with and without values for its inputs.
 pub fn statements_of_each_kind(seed: u64) -> List<Statement> {
   statements = each(Kind.all).statements(seed)
