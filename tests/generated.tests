@@ -12,14 +12,16 @@ import ./samples {
   random_statements, random_statements_where, statements_of_each_kind, variables,
 }
 
-test "there's a conflict exactly when the model has no solution" (seed: u64) {
+test "there's a conflict exactly when the model has no solution" (batch: u64) {
+  seed = each_seed(batch, at_least: 4000)
   statements = statements_of_each_kind(seed)
   report = infer(model_from(statements))
   expect report.conflicts.is_empty() == check(statements).is_solvable
   expect report.conflicts.is_empty() == report.set_aside.is_empty()
 }
 
-test "a conflict's places are contradictory without the rest of the model" (seed: u64) {
+test "a conflict's places are contradictory without the rest of the model" (batch: u64) {
+  seed = each_seed(batch, at_least: 4000)
   statements = statements_of_each_kind(seed)
   for conflict in infer(model_from(statements)).conflicts {
     sources =
@@ -40,7 +42,8 @@ test "no conflict takes for granted a helper that has to be mended" (seed: u64) 
   }
 }
 
-test "a sound model's variable is known exactly when it has one possible dimension" (seed: u64) {
+test "a sound model's variable is known exactly when it has one possible dimension" (batch: u64) {
+  seed = each_seed(batch, at_least: 4000)
   statements = statements_of_each_kind(seed)
   checker = check(statements)
   if not checker.is_solvable { return }
@@ -53,7 +56,8 @@ test "a sound model's variable is known exactly when it has one possible dimensi
   }
 }
 
-test "every verdict is what the statements that weren't set aside imply" (seed: u64) {
+test "every verdict is what the statements that weren't set aside imply" (batch: u64) {
+  seed = each_seed(batch, at_least: 4000)
   statements = statements_of_each_kind(seed)
   report = infer(model_from(statements))
   whole = check(statements)
@@ -77,7 +81,8 @@ test "every verdict is what the statements that weren't set aside imply" (seed: 
   }
 }
 
-test "every signature allows just the calls that the helper's body does" (seed: u64) {
+test "every signature allows just the calls that the helper's body does" (batch: u64) {
+  seed = each_seed(batch, at_least: 4000)
   statements = statements_of_each_kind(seed)
   report = infer(model_from(statements))
   believed = check(statements, ignoring: report.set_aside)
@@ -135,8 +140,9 @@ test "a known dimension holds whichever formulas turn out to be the wrong ones" 
 }
 
 test "any declarations of the variables that are asked for settle the rest, as foretold" (
-  seed: u64,
+  batch: u64,
 ) {
+  seed = each_seed(batch, at_least: 4000)
   var model = model_from(statements_of_each_kind(seed)), rng = random.new(seed +% 1)
   report = infer(model)
   if not report.conflicts.is_empty() { return }
@@ -165,7 +171,8 @@ test "any declarations of the variables that are asked for settle the rest, as f
   }
 }
 
-test "the order of the statements changes nothing" (seed: u64) {
+test "the order of the statements changes nothing" (batch: u64) {
+  seed = each_seed(batch, at_least: 4000)
   var statements = statements_of_each_kind(seed), rng = random.new(seed +% 1)
   report = infer(model_from(statements))
   rng.shuffle(edit statements)
@@ -183,7 +190,8 @@ fn relabeled(take statements: List<Statement>, edit rng: random.Rng) -> List<Sta
   statements
 }
 
-test "other labels give the same dimensions and signatures" (seed: u64) {
+test "other labels give the same dimensions and signatures" (batch: u64) {
+  seed = each_seed(batch, at_least: 4000)
   statements = statements_of_each_kind(seed)
   var rng = random.new(seed +% 1)
   report = infer(model_from(statements))
@@ -229,7 +237,8 @@ test "other labels give the same conflicts and suspects" (seed: u64) {
   expect blame_without_labels(relabeled(statements, edit rng)) == blame_without_labels(statements)
 }
 
-test "other names give the same known dimensions, and set aside the same statements" (seed: u64) {
+test "other names give the same known dimensions, and set aside the same statements" (batch: u64) {
+  seed = each_seed(batch, at_least: 2600)
   statements = statements_of_each_kind(seed)
   report = infer(model_from(statements))
   var rng = random.new(seed +% 1)

@@ -11,7 +11,8 @@ import ./samples {
   crowded_statements, each_seed, layered_statements, model_from, statements_of_each_kind, variables,
 }
 
-test "the best explanations and likely dimensions are those of trying every set" (seed: u64) {
+test "the best explanations and likely dimensions are those of trying every set" (batch: u64) {
+  seed = each_seed(batch, at_least: 400)
   statements = statements_of_each_kind(seed)
   model = model_from(statements)
   best = plain_explanations(statements, infer(model).set_aside, 4)

@@ -13,7 +13,8 @@ fn blamed(report: Report) -> List<Source> {
   report.set_aside + report.conflicts.flat_map(each => each.places.map(place => place.source))
 }
 
-test "values cause no conflict, give no dimension, and are never blamed" (seed: u64) {
+test "values cause no conflict, give no dimension, and are never blamed" (batch: u64) {
+  seed = each_seed(batch, at_least: 4000)
   (statements, values) = (without_inputs(each(Kind.all), seed), value_statements(seed))
   before = infer(model_from(statements))
   after = infer(model_from(statements + values))
@@ -30,7 +31,8 @@ test "values change nothing in a diagnosis" (batch: u64) {
     == diagnose(model_from(statements))
 }
 
-test "other values give the same report" (seed: u64) {
+test "other values give the same report" (batch: u64) {
+  seed = each_seed(batch, at_least: 4000)
   (statements, values) = (without_inputs(each(Kind.all), seed), value_statements(seed))
   var rng = random.new(seed +% 1)
   others = values.map(each => Statement {
@@ -41,7 +43,8 @@ test "other values give the same report" (seed: u64) {
   expect infer(model_from(statements + others)) == infer(model_from(statements + values))
 }
 
-test "declaring the inputs that are asked for settles every input" (seed: u64) {
+test "declaring the inputs that are asked for settles every input" (batch: u64) {
+  seed = each_seed(batch, at_least: 4000)
   values = value_statements(seed)
   inputs = values.filter_map(each => input_of(each))
   var model = model_from(without_inputs(each(Kind.all), seed) + values)

@@ -3,7 +3,7 @@
 import dimensions { Expression, Report, Source, infer }
 import ./plain { Requirement, Statement, can_all_hold, check, requirements_of }
 import ./plain_blame { plain_blame }
-import ./samples { Kind, calls_broken_helper, model_from }
+import ./samples { Kind, calls_broken_helper, each_seed, model_from }
 
 // The requirements leave out the calls of helpers that are set aside.
 data Case { statements: List<Statement>, requirements: List<Requirement>, report: Report }
@@ -33,7 +33,8 @@ fn without(requirements: [Requirement], left_out: Requirement) -> List<Requireme
   requirements.filter(each => each != left_out)
 }
 
-test "a conflict's places can't all hold, but all except any one of them can" (seed: u64) {
+test "a conflict's places can't all hold, but all except any one of them can" (batch: u64) {
+  seed = each_seed(batch, at_least: 4000)
   case = contradictory_case(each(Kind.all), seed)
   expect not case.report.conflicts.is_empty()
   for conflict in case.report.conflicts {
@@ -44,7 +45,8 @@ test "a conflict's places can't all hold, but all except any one of them can" (s
   }
 }
 
-test "leaving out the suspects leaves no contradiction, and spares what's true" (seed: u64) {
+test "leaving out the suspects leaves no contradiction, and spares what's true" (batch: u64) {
+  seed = each_seed(batch, at_least: 4000)
   case = contradictory_case(each(Kind.all), seed)
   expect case.report.conflicts.all(conflict => conflict.places.any(place => place.is_suspect))
   suspects = case.report.conflicts.flat_map(each => each.places.filter(place => place.is_suspect))
@@ -52,7 +54,10 @@ test "leaving out the suspects leaves no contradiction, and spares what's true" 
   expect can_all_hold(case.requirements.filter(each => not suspects.any(it => each.is_at(it))))
 }
 
-test "if leaving out one place would mend the model, the suspects are all such places" (seed: u64) {
+test "if leaving out one place would mend the model, the suspects are all such places" (
+  batch: u64,
+) {
+  seed = each_seed(batch, at_least: 4000)
   case = contradictory_case(each(Kind.all), seed)
   cures = case.requirements.filter(each => {
     not case.takes_as_true(each.source) and can_all_hold(without(case.requirements, each))
@@ -68,7 +73,8 @@ test "if leaving out one place would mend the model, the suspects are all such p
   }
 }
 
-test "a place shows the expression that its path leads to" (seed: u64) {
+test "a place shows the expression that its path leads to" (batch: u64) {
+  seed = each_seed(batch, at_least: 4000)
   case = contradictory_case(each(Kind.all), seed)
   for place in case.report.conflicts.flat_map(conflict => conflict.places) {
     statement = case.statements.first_where(each => each.source == place.source)
@@ -81,7 +87,8 @@ test "a place shows the expression that its path leads to" (seed: u64) {
   }
 }
 
-test "no conflict rests on the signature of a helper that's set aside" (seed: u64) {
+test "no conflict rests on the signature of a helper that's set aside" (batch: u64) {
+  seed = each_seed(batch, at_least: 4000)
   report = contradictory_case(each(Kind.all), seed).report
   for name in report.conflicts.flat_map(conflict => conflict.helpers) {
     expect not report.set_aside.has(:helper(name))
@@ -89,8 +96,9 @@ test "no conflict rests on the signature of a helper that's set aside" (seed: u6
 }
 
 test "what's set aside is each statement that a contradiction counts against, and its callers" (
-  seed: u64,
+  batch: u64,
 ) {
+  seed = each_seed(batch, at_least: 2000)
   case = contradictory_case(each(Kind.all), seed)
   expected = plain_blame(case.statements) else return
   expect case.report.set_aside == expected.set_aside
