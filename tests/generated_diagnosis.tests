@@ -1,6 +1,6 @@
 // Compares diagnoses with the plain version, on small random models.
 
-import dimensions { Change, Diagnosis, Part, diagnose, infer }
+import dimensions { Change, Diagnosis, Dimension, Mismatch, Part, diagnose, infer }
 import random
 import ./plain { Statement, calls, exponents_of }
 import ./plain_diagnosis {
@@ -8,7 +8,8 @@ import ./plain_diagnosis {
 }
 import ./renaming { renamed, renamed_source, renamed_tree, shuffled_names }
 import ./samples {
-  crowded_statements, each_seed, layered_statements, model_from, statements_of_each_kind, variables,
+  crowded_statements, each_seed, fractional_statements, layered_statements, model_from,
+  statements_of_each_kind, variables,
 }
 
 test "the best explanations and likely dimensions are those of trying every set" (batch: u64) {
@@ -168,4 +169,23 @@ test "the crowded models cover every outcome and remedy, and helpers that helper
   }
 
   expect inner_count > 10
+}
+
+fn has_fraction(dimension: Dimension) -> Bool {
+  dimension.powers.any(power => not power.exponent.is_whole())
+}
+
+test "the fractional models cover roots that have and need fractions, in helpers too" {
+  diagnoses = List.filled_by(400, seed => diagnose(model_from(fractional_statements(u64(seed)))))
+  is_in_helper = each(false, true)
+  var mismatches = List<Mismatch>()
+  for change in diagnoses.flat_map(each => each.explanations).flat_map(each => each.changes) {
+    :multiply(parts) = change.remedy else continue
+    if (change.source is :helper(_)) != is_in_helper { continue }
+    roots = parts.filter(part => part.expression is :call("sqrt" | "cbrt", _))
+    mismatches += roots.filter_map(part => part.mismatch)
+  }
+
+  expect mismatches.count(each => has_fraction(each.has)) > 20
+  expect mismatches.count(each => has_fraction(each.needs)) > 20
 }

@@ -231,6 +231,49 @@ fn random_call(edit rng: Rng, names: [Text], helper_count: Size) -> Expression {
   :call("f{rng.below(helper_count)}", arguments)
 }
 
+// A model that's full of roots and fractional powers, so that many of the parts that a diagnosis
+// offers have a fraction in their dimension. It may have a helper that nothing calls.
+pub fn fractional_statements(seed: u64) -> List<Statement> {
+  var rng = random.new(seed)
+  var statements = variables[..3].map(name => declaration(name, random_dimension(edit rng)))
+  helper_count = rng.below(3)
+  for n in 0..helper_count {
+    body = random_pair_of_roots(edit rng, ["p", "p", "a", "b"], n)
+    statements.push(Statement { source: :helper("f{n}"), parameters: ["p"], tree: body })
+  }
+
+  for n in 0..1 + rng.below(3) {
+    left = Expression.variable(pick(edit rng, variables))
+    right = random_pair_of_roots(edit rng, variables[..4], helper_count)
+    statements.push(Statement { source: :formula("{n}"), tree: :compare(:equal, left, right) })
+  }
+
+  statements
+}
+
+fn random_pair_of_roots(edit rng: Rng, names: [Text], helper_count: Size) -> Expression {
+  left = random_root(edit rng, random_term(edit rng, names, helper_count))
+  right = random_root(edit rng, random_term(edit rng, names, helper_count))
+  match rng.below(6) {
+    0 | 1 => :sum([left, right])
+    2 => :product([left, :call("log", [right])])
+    3 => :product([left, :quantity(Fraction(2), random_dimension(edit rng))])
+    else => random_root(edit rng, :product([left, :reciprocal(right)]))
+  }
+}
+
+// A root or a constant power of the expression, or now and then just the expression.
+fn random_root(edit rng: Rng, base: Expression) -> Expression {
+  exponent = Expression.number(random_fraction(edit rng))
+  match rng.below(5) {
+    0 => :call("sqrt", [base])
+    1 => :call("cbrt", [base])
+    2 => :call("pow", [base, exponent])
+    3 => :power(base, exponent)
+    else => base
+  }
+}
+
 // Plain numbers, joined by any of the operators. No exponent divides by zero.
 pub fn random_value(edit rng: Rng, depth: Int = 2) -> Expression {
   if depth == 0 or rng.below(3) == 0 { return :number(random_fraction(edit rng)) }
@@ -253,7 +296,7 @@ pub fn value_statements(seed: u64) -> List<Statement> {
 }
 
 // Each kind of model is drawn by the function above that has its name.
-pub type Kind = random | binding | crowded | layered
+pub type Kind = random | binding | crowded | layered | fractional
 
 pub fn Kind.statements(self, seed: u64) -> List<Statement> {
   match self {
@@ -261,6 +304,7 @@ pub fn Kind.statements(self, seed: u64) -> List<Statement> {
     :binding => binding_statements(seed)
     :crowded => crowded_statements(seed)
     :layered => layered_statements(seed)
+    :fractional => fractional_statements(seed)
   }
 }
 
