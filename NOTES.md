@@ -7,7 +7,7 @@ None.
 1. A variable that could have several dimensions is never assigned one.
 2. If my model has no contradiction and leaves a variable only one dimension, I'm told that dimension.
 3. The places of a reported conflict really are contradictory when taken together, and a model with a contradiction always gets a conflict, however many calls go unchecked.
-4. Exponents are exact fractions. They never round or overflow.
+4. Exponents are exact fractions, including those of the dimensions that a part is said to have and need. They never round or overflow.
 5. The order of my statements changes nothing in a report or a diagnosis. Renaming my variables or helpers changes no known dimension, and nothing about which statements are set aside. In a diagnosis, names and labels change only the order of what's listed, and so which 20 explanations are shown.
 6. A helper function can be called at every dimension that its body allows, and at no other.
 7. Declaring the variables that I'm asked for settles all the rest, and I'm asked for no more than that takes.
